@@ -18,3 +18,8 @@ pub fn load_of(attempts: [Placed]) -> Load {
 
   load
 }
+
+// Bare cups on the named squares, such as "A1 B2".
+pub fn cups(names: Str) -> List<Placed> {
+  load_of(names.words().map(name => bare(1, :cup, name))).pots
+}

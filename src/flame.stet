@@ -1,0 +1,158 @@
+// How flame and ash travel through a load. It's all whole numbers with no chance in it, so that a
+// load that's repeated is repeated exactly.
+import ./draft { Direction }
+import ./kiln { Placed, Shelf, Square, last_column, row_count }
+
+// Stacks of wood for one firing. The firebox holds no more.
+pub const max_wood = 20
+pub type Wood = Int where 1 <= it <= max_wood
+
+// What reached a pot. Heat is in °C, and ash is in pinches. A pot has a shadow if part of its face
+// took ash and part was sheltered.
+pub data Exposure { heat: Int, ash: Int, has_shadow: Bool = false }
+
+// What enters one row when the shelves share the fire evenly.
+pub const full_stream = 100_000
+
+data Stream { flame: Int = 0, ash: Int = 0 }
+
+fn Stream.add(edit self, other: Stream) {
+  @flame += other.flame
+  @ash += other.ash
+}
+
+fn Stream.percent(self, flame: Int, ash: Int) -> Stream {
+  Stream { flame: @flame * flame / 100, ash: @ash * ash / 100 }
+}
+
+fn Stream.share(self, part: Int, whole: Int) -> Stream {
+  Stream { flame: @flame * part / whole, ash: @ash * part / whole }
+}
+
+// Flame holds its line and leans toward the chimney, so it's slow to fill in behind a pot.
+table pull(direction: Direction, is_toward_chimney: Bool) -> Int {
+  :ahead          | true  => 12
+  :ahead          | false => 3
+  :left or :right | true  => 3
+  :left or :right | false => 1
+  :back           | true  => 3
+  :back           | false => 0
+}
+
+// The part of a stream that a pot takes from the next square. Ash is heavy and flies straight on.
+fn catch_by_pot(stream: Stream, direction: Direction) -> Stream {
+  match direction {
+    :ahead => stream.percent(22, 40)
+    :left | :right => stream.percent(6, 3)
+    :back => Stream {}
+  }
+}
+
+// Where the flame went. It doesn't depend on the wood, which only sets how fierce it is.
+pub type Flow {
+  passed: Map<Square, Int> = Map(),     // flame through each clear square
+  caught: Map<Square, Stream> = Map(),  // what each square of a pot took
+}
+
+pub fn Flow.new(pots: [Placed]) -> Flow {
+  var flow = Flow {}
+  routes = Shelf.all.map(shelf => draft.steps_to_chimney(pots, shelf))
+  total = routes.sum(steps => openness(steps))
+  for shelf in Shelf.all {
+    steps = routes[Int(shelf)]
+    if openness(steps) == 0 { continue }
+
+    entering =
+      Stream { flame: full_stream, ash: full_stream }.share(openness(steps) * Shelf.all.size, total)
+    var streams = Map<Square, Stream>()
+    for row in 0..row_count { streams[Square { shelf, row, column: 0 }] = entering }
+    while not streams.is_empty() { streams = flow.advance(streams, steps) }
+  }
+
+  flow
+}
+
+// A shelf's claim on the fire, which its narrowest gap decides. One that's walled off has none.
+fn openness(steps: Map<Square, Int>) -> Int {
+  var narrowest = row_count
+  for column in 0..=last_column {
+    narrowest = min(narrowest, steps.count((square, _) => square.column == column))
+  }
+
+  if narrowest == 0 { 0 } else { narrowest + 4 }
+}
+
+// Moves every stream on by one square. Each loses a little to the kiln as it goes, so they all end.
+fn Flow.advance(
+  edit self,
+  streams: Map<Square, Stream>,
+  steps: Map<Square, Int>,
+) -> Map<Square, Stream> {
+  var moved = Map<Square, Stream>()
+  for square, stream in streams {
+    @passed.get_or_insert(square, 0) += stream.flame
+    distance = steps.get(square) else panic("flame only enters squares that lead to the chimney")
+
+    var rest = stream, ways = List<(Square?, Int)>()
+    if square.column == last_column { ways.push((none, pull(:ahead, true))) }
+    for direction in Direction.all {
+      next = draft.step(square, direction) else continue
+      if steps.get(next) is some(next_distance) {
+        ways.push((next, pull(direction, next_distance < distance)))
+      } else {
+        taken = catch_by_pot(stream, direction)
+        @caught.get_or_insert(next, Stream {}).add(taken)
+        rest = Stream { flame: rest.flame - taken.flame, ash: rest.ash - taken.ash }
+      }
+    }
+
+    total = ways.sum(way => way.1)
+    for (way, weight) in ways {
+      next = way else continue  // up the chimney
+      part = rest.percent(97, 92).share(weight, total)
+      if part != Stream {} { moved.get_or_insert(next, Stream {}).add(part) }
+    }
+  }
+
+  moved
+}
+
+pub fn Flow.flame_at(self, square: Square) -> Int { @passed.get(square) else 0 }
+
+// Heat rises, and ash falls.
+table shelf_heat(shelf: Shelf) -> Int {
+  :top    => 15
+  :middle => 0
+  :bottom => -15
+}
+
+table shelf_ash_percent(shelf: Shelf) -> Int {
+  :top    => 70
+  :middle => 100
+  :bottom => 135
+}
+
+// The heat that soaks in at the front of the middle shelf, with no flame on it.
+pub fn soak(wood: Wood) -> Int { 20 + 2660 * wood / (2 * wood + 5) }
+
+pub fn Flow.exposure(self, placed: Placed, wood: Wood) -> Exposure {
+  var total = Stream {}, face = List.filled(placed.rows(), 0)
+  for square, stream in @caught {
+    if not placed.covers(square) { continue }
+    total.add(stream)
+    if square.column == placed.corner.column { face[square.row - placed.corner.row] = stream.ash }
+  }
+
+  shelf = placed.corner.shelf
+  taken = total.share(2, placed.rows() + placed.columns())  // A big pot spreads it thinner.
+  licked = 330 * taken.flame / (taken.flame + full_stream / 3)
+  heat = soak(wood) + shelf_heat(shelf) - 6 * placed.corner.column + licked
+
+  thickest = face.max() else panic("a pot has a face")
+  has_shadow = pinches(thickest, shelf, wood) >= 12 and face.any(ash => ash * 3 <= thickest)
+  Exposure { heat, ash: pinches(taken.ash, shelf, wood), has_shadow }
+}
+
+fn pinches(ash: Int, shelf: Shelf, wood: Wood) -> Int {
+  8 * ash * wood * shelf_ash_percent(shelf) / (100 * full_stream)
+}

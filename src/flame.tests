@@ -1,0 +1,105 @@
+import ./helpers { bare, cups, load_of, square }
+import ./kiln { Load }
+import ./pots { Form }
+
+// What reaches the first of these pots.
+fn first_exposure(pots: [Placed], wood: Wood = 10) -> Exposure {
+  Flow(pots).exposure(pots[0], wood)
+}
+
+fn all_squares() -> List<Square> {
+  var squares = List<Square>()
+  for shelf in Shelf.all {
+    for row in 0..row_count {
+      for column in 0..=last_column { squares.push(Square { shelf, row, column }) }
+    }
+  }
+
+  squares
+}
+
+test "a cup shelters any pot that stands right behind it, anywhere in the kiln" {
+  form = each(Form.all)
+  for corner in all_squares() {
+    if corner.column < 2 { continue }
+    behind = Placed { ..bare(1, form, "A1"), corner }
+    if load_of([behind]).pots.is_empty() { continue }
+
+    shield = Placed {
+      ..bare(2, :cup, "A1"),
+      corner: Square { ..corner, column: corner.column - 1 },
+    }
+
+    exposed = first_exposure([behind])
+    sheltered = first_exposure([behind, shield])
+    expect sheltered.heat < exposed.heat and sheltered.ash < exposed.ash
+  }
+}
+
+test "shelter fades with distance" {
+  ash = ["H5 H4", "H5 H3", "H5 H1", "H5"].map(names => first_exposure(cups(names), 20).ash)
+  expect ash[0] < ash[1] < ash[2] < ash[3]
+}
+
+test "a gap aims the flame at the pot behind it" {
+  expect first_exposure(cups("H4 F2 G2 I2 J2")).heat > first_exposure(cups("H4")).heat
+}
+
+test "a walled-off shelf gets no flame, and the others get its share" {
+  expect first_exposure(cups("A1 B1 C1 D1 E1")).ash == 0
+  expect first_exposure(cups("H1 A1 B1 C1 D1 E1")).heat > first_exposure(cups("H1")).heat
+}
+
+test "a cup leaves its shadow on a wide pot that it half shelters" {
+  jar = bare(1, :jar, "L2")
+  expect first_exposure([jar, bare(2, :cup, "L1")]).has_shadow
+  expect not first_exposure([jar]).has_shadow
+  expect not first_exposure([jar, bare(2, :cup, "L1"), bare(3, :cup, "M1")]).has_shadow
+}
+
+test "flame follows a path that doubles back" {
+  expect Flow(cups("B2 C2 D2 E2 A7 B7 C7 D7 B3 B4 B5 D4 D5 D6")).flame_at(square("E8")) > 0
+}
+
+test "flame stays out of pots, and pots catch no more than the fire gave" (attempts: List<Placed>) {
+  pots = load_of(attempts).pots
+  flow = Flow(pots)
+  for at, _ in flow.passed { expect not pots.any(placed => placed.covers(at)) }
+  for at, _ in flow.caught { expect pots.any(placed => placed.covers(at)) }
+
+  given = full_stream * row_count * Shelf.all.size
+  expect flow.caught.values().sum(stream => stream.flame) <= given
+  expect flow.caught.values().sum(stream => stream.ash) <= given
+  for shelf in Shelf.all {
+    expect draft.draws(pots, shelf) == flow.passed.any((at, _) => at.shelf == shelf)
+  }
+}
+
+test "neither the order of loading nor left and right matters" (
+  attempts: List<Placed>,
+  wood: Wood,
+) {
+  pots = load_of(attempts).pots
+  mirrored = pots.map(placed => Placed {
+    ..placed,
+    corner: Square { ..placed.corner, row: row_count - placed.corner.row - placed.rows() },
+  })
+
+  flow = Flow(pots)
+  mirrored_flow = Flow(mirrored.reversed())
+  for i, placed in pots {
+    expect flow.exposure(placed, wood) == mirrored_flow.exposure(mirrored[i], wood)
+  }
+}
+
+test "more wood means more heat, and no less ash" (attempts: List<Placed>) {
+  pots = load_of(attempts).pots
+  flow = Flow(pots)
+  for placed in pots {
+    for wood in 1..max_wood {
+      less = flow.exposure(placed, wood)
+      more = flow.exposure(placed, wood + 1)
+      expect less.heat < more.heat and less.ash <= more.ash
+    }
+  }
+}

@@ -1,0 +1,68 @@
+// What fired pieces sell for.
+import ./finish { Finish }
+import ./flame { Exposure }
+import ./kiln { Placed }
+import ./pots { Clay }
+
+// A fired pot, with where it stood and what reached it.
+pub data Piece { placed: Placed, exposure: Exposure, finish: Finish }
+
+// `demand_percent` is less than 100 if buyers had seen the finish before.
+pub data Sale { piece: Piece, price: Int, demand_percent: Int }
+
+pub table Ring | value_percent: Int {
+  dull         | 85
+  clear        | 100
+  bell         | 125
+}
+
+// Clay rings best just short of slumping, which tempts a potter to burn one more stack.
+pub fn ring_of(clay: Clay, heat: Int) -> Ring {
+  if heat > clay.slumps - 35 { :bell } else if heat < clay.matures + 35 { :dull } else { :clear }
+}
+
+// A shadow only shows on a surface that has come out well.
+pub fn Piece.shows_shadow(self) -> Bool { @exposure.has_shadow and @finish.is_success() }
+
+pub const shadow_percent = 130
+
+// Its price if it were the only one of its finish.
+pub fn Piece.worth(self) -> Int {
+  claim result >= 0 and (result == 0) == (@finish.surface == :ruined)
+
+  pot = @placed.pot
+  var worth = pot.form.value * pot.clay.value_percent * @finish.value_percent
+  worth = worth * ring_of(pot.clay, @exposure.heat).value_percent / 100
+  if @shows_shadow() { worth = worth * shadow_percent / 100 }
+  worth.ceil_div(100 * 100)
+}
+
+// Buyers tire of a finish with each piece of it that they've seen.
+pub fn demand_percent(seen: Size) -> Int { max(100 - 6 * seen, 40) }
+
+// Sells a firing. `recent` has the finish of each piece in the firing before it.
+pub fn sell(pieces: [Piece], recent: [Finish]) -> List<Sale> {
+  claim result.size == pieces.size
+  claim every i, sale in result { sale.piece == pieces[i] and is_priced(sale) }
+
+  var sales = List<Sale>()
+  for piece in pieces {
+    seen = recent.count(finish => finish == piece.finish)
+      + pieces.count(other => other.finish == piece.finish and sells_before(other, piece))
+    demand = demand_percent(seen)
+    price = (piece.worth() * demand).ceil_div(100)
+    sales.push(Sale { piece, price, demand_percent: demand })
+  }
+
+  sales
+}
+
+// The best piece goes first, so that it gets the best of the demand.
+fn sells_before(a: Piece, b: Piece) -> Bool {
+  (-a.worth(), a.placed.pot.number) < (-b.worth(), b.placed.pot.number)
+}
+
+// A ruined piece fetches nothing, and any other fetches something.
+pub spec fn is_priced(sale: Sale) -> Bool {
+  sale.price >= 0 and (sale.price == 0) == (sale.piece.finish.surface == :ruined)
+}

@@ -1,0 +1,36 @@
+import ./helpers { bare }
+import ./pots { Form, Number }
+
+fn piece(number: Number, form: Form, finish: Finish, heat: Int = 1220) -> Piece {
+  Piece { placed: bare(number, form, "K1"), exposure: Exposure { heat, ash: 0 }, finish }
+}
+
+fn prices(pieces: [Piece], recent: [Finish] = []) -> List<Int> {
+  sell(pieces, recent).map(sale => sale.price)
+}
+
+test "the form, the finish and the ring set the worth" {
+  expect piece(1, :bowl, :jade).worth() == 63
+  expect piece(1, :bowl, :plain).worth() == 21
+  expect [1164, 1165, 1275, 1276].map(heat => piece(1, :bowl, :jade, heat).worth())
+    == [54, 63, 63, 79]
+}
+
+test "a shadow adds to a good piece only" {
+  exposure = Exposure { heat: 1220, ash: 9, has_shadow: true }
+  expect Piece { ..piece(1, :bowl, :ember), exposure }.worth() == 82
+  expect Piece { ..piece(1, :bowl, :dry), exposure }.worth() == piece(1, :bowl, :dry).worth()
+}
+
+test "buyers tire of a finish, and the best piece of it sells first" {
+  pieces = [piece(1, :cup, :jade), piece(2, :bowl, :jade), piece(3, :bowl, :jade)]
+  expect prices(pieces) == [15, 63, 60]
+}
+
+test "buyers remember the last firing, but always pay something" {
+  bowl = piece(1, :bowl, :jade)
+  expect prices([bowl], [:jade, :snow, :jade]) == [56]
+  expect prices([bowl], List.filled(50, Finish.jade)) == [26]
+}
+
+expect prices([piece(1, :jar, :slumped)]) == [0]

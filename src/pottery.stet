@@ -1,0 +1,119 @@
+// The state of a game, and each thing that the player can do to it.
+import ./draft
+import ./finish { Finish }
+import ./firing { Firing }
+import ./flame { Wood }
+import ./kiln { Load, Placed, Square }
+import ./pots { Clay, Coating, Form, Number, Pot, max_number }
+
+pub const days_per_season = 40
+pub const starting_purse = 100
+
+pub type Days = Int where 0 <= it <= days_per_season
+
+pub type Refusal = no_such_pot(Number) | no_time(Form, left: Days) | no_room
+
+// An unfired pot is either on the rack or in the load.
+pub type Pottery {
+  pub readonly purse: Int = starting_purse,
+  pub readonly days_left: Days = days_per_season,
+  pub readonly rack: List<Pot> = [],
+  pub readonly load: Load,
+  pub readonly notebook: List<Firing> = [],
+}
+  // The notebook only grows.
+  claim every method {
+    @notebook.size >= (old @notebook).size and @notebook[..(old @notebook).size] == old @notebook
+  }
+  // Money only moves when the kiln is fired.
+  claim every method except [fire] { @purse == old @purse }
+
+pub fn Pottery.new() -> Pottery { Pottery { load: Load() } }
+
+pub fn Pottery.find(self, number: Number) -> Pot? {
+  @rack.first_where(pot => pot.number == number) else @load.find(number)?.pot
+}
+
+pub fn Pottery.make(edit self, form: Form, clay: Clay, coating: Coating) -> Pot {
+  if form.days > @days_left { fail Refusal.no_time(form, @days_left) }
+
+  for number in 1..=max_number {
+    if @find(number) is not none { continue }
+    pot = Pot { number, form, clay, coating }
+    @days_left -= form.days
+    @rack.push(pot)
+    return pot
+  }
+
+  fail Refusal.no_room
+}
+
+pub fn Pottery.coat(edit self, number: Number, coating: Coating) -> Pot {
+  was = @find(number) else fail Refusal.no_such_pot(number)
+  pot = Pot { ..was, coating }
+  if @load.find(number) is some(placed) { @load.set(Placed { ..placed, pot }) }
+  if edit @rack.first_where(racked => racked.number == number) is some(racked) { racked = pot }
+  pot
+}
+
+// Gives the pot's days back, though a season never has more than it started with.
+pub fn Pottery.scrap(edit self, number: Number) -> Pot {
+  pot = @find(number) else fail Refusal.no_such_pot(number)
+  @load.remove(number)
+  @rack.retain(racked => racked.number != number)
+  @days_left = min(@days_left + pot.form.days, days_per_season)
+  pot
+}
+
+pub fn Pottery.place(edit self, number: Number, corner: Square, is_turned: Bool) {
+  pot = @find(number) else fail Refusal.no_such_pot(number)
+  @load.set(Placed { pot, corner, is_turned })
+  @rack.retain(racked => racked.number != number)
+}
+
+// Puts the pot back on the rack, if it isn't there already.
+pub fn Pottery.lift(edit self, number: Number) -> Pot {
+  pot = @find(number) else fail Refusal.no_such_pot(number)
+  if @load.find(number) is not none {
+    @load.remove(number)
+    @rack.push(pot)
+  }
+
+  pot
+}
+
+// The finish of each piece in the last firing, which buyers still remember.
+pub fn Pottery.recent_finishes(self) -> List<Finish> {
+  last = @notebook.last() else return []
+  last.sales.map(sale => sale.piece.finish)
+}
+
+// Fires the load, sells it, pays for it and starts the next season.
+pub fn Pottery.fire(edit self, wood: Wood) -> Firing {
+  claim succeeds == (draft.has_route(old @load.pots) and not (old @load.pots).is_empty())
+  claim if fails { identical(self, old self) }
+  claim if succeeds {
+    firing.is_record_of(result, old @load)
+      and result.wood == wood
+      and @notebook == old @notebook + [result]
+      and @load.pots.is_empty()
+      and @rack == old @rack
+  }
+
+  claim if succeeds {
+    @purse
+      == old @purse
+        + result.sales.sum(sale => sale.price)
+        - result.sales.sum(sale => sale.piece.placed.pot.cost())
+        - wood * firing.wood_price
+  }
+
+  if firing.unfit(@load) is some(reason) { fail reason }
+
+  fired = firing.fire(@load, wood, @recent_finishes())
+  @purse += fired.profit()
+  @notebook.push(fired)
+  @load = Load()
+  @days_left = days_per_season
+  fired
+}

@@ -2,7 +2,7 @@
 import ./draft
 import ./finish { Finish, finish_of }
 import ./flame { Flow, Wood }
-import ./kiln { Load }
+import ./kiln { Load, Placed }
 import ./market { Piece, Sale }
 
 pub const wood_price = 15
@@ -18,6 +18,8 @@ pub fn unfit(load: Load) -> Unfit? {
 }
 
 pub data Firing { wood: Wood, sales: List<Sale> }
+
+pub fn Firing.load(self) -> List<Placed> { @sales.map(sale => sale.piece.placed) }
 
 pub fn Firing.takings(self) -> Int { @sales.sum(sale => sale.price) }
 pub fn Firing.wood_cost(self) -> Int { @wood * wood_price }

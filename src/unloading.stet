@@ -1,0 +1,70 @@
+// Describes what comes out of the kiln.
+import ./firing { Firing }
+import ./kiln { Placed, Square }
+import ./market { Piece, Ring, Sale }
+import ./prose
+
+pub fn report(firing: Firing) -> Text {
+  pots = firing.load()
+  firing.sales.map(sale => entry(sale, pots) + "\n").join("") + accounts(firing)
+}
+
+fn entry(sale: Sale, pots: [Placed]) -> Text {
+  piece = sale.piece
+  pot = piece.placed.pot
+  verdict = "{piece.finish.name.upper_ascii()} ({piece.finish.surface.name})"
+  heading = "{"{pot.number}".pad_start(2)}  {prose.kind(pot).pad_end(31)}{verdict.pad_end(24)}"
+  "{heading}{sale.price.with_noun("coin", "coins").pad_start(10)}\n"
+    + prose.paragraph(description(sale), 4)
+    + prose.paragraph(conditions(piece, pots), 4)
+}
+
+fn description(sale: Sale) -> Text {
+  piece = sale.piece
+  var text = "{piece.finish.look}"
+  if piece.finish.surface == :ruined { return text }
+
+  if piece.shows_shadow() { text.add(" A neighbor has left its shadow across the face.") }
+  text.add(ring_remark(market.ring_of(piece.placed.pot.clay, piece.exposure.heat)))
+  if sale.demand_percent < 100 {
+    text.add(" Buyers have seen its like: {100 - sale.demand_percent}% off.")
+  }
+
+  text
+}
+
+table ring_remark(ring: Ring) -> Str {
+  :dull  => " Its ring is dull."
+  :clear => ""
+  :bell  => " It rings like a bell."
+}
+
+// Where a piece stood in its load, and what reached it there.
+pub fn conditions(piece: Piece, pots: [Placed]) -> Text {
+  placed = piece.placed
+  turned = if placed.is_turned { " turned" } else { "" }
+  shields = shields_of(placed, pots).map(shield => prose.label(shield.pot))
+  shelter = if shields.is_empty() { "open to the fire" } else { "behind {prose.series(shields)}" }
+  "{piece.exposure.heat}°C, ash {piece.exposure.ash}, at {placed.corner.name()}{turned}, {shelter}."
+}
+
+// The nearest pot on the fire's side, in each of this pot's rows.
+fn shields_of(placed: Placed, pots: [Placed]) -> List<Placed> {
+  var shields = List<Placed>()
+  for row in placed.corner.row..placed.corner.row + placed.rows() {
+    for column in reverse 1..placed.corner.column {
+      square = Square { shelf: placed.corner.shelf, row, column }
+      shield = pots.first_where(other => other.covers(square)) else continue
+      shields.push_unique(shield)
+      break
+    }
+  }
+
+  shields
+}
+
+fn accounts(firing: Firing) -> Text {
+  outcome = if firing.profit() >= 0 { "profit" } else { "loss" }
+  "Sales {firing.takings()}, less wood {firing.wood_cost()}, less clay and coatings "
+    + "{firing.materials()}: a {outcome} of {firing.profit().abs()}.\n"
+}

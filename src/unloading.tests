@@ -1,0 +1,57 @@
+import ./flame { Wood }
+import ./helpers { bare, load_of }
+
+test "each piece gets a description, its conditions and a price" {
+  load = load_of([
+    bare(1, :cup, "L1"),
+    bare(2, :jar, "L2"),
+    bare(3, :cup, "M1"),
+    bare(4, :bowl, "F3"),
+    bare(5, :cup, "F1"),
+    bare(6, :cup, "L4"),
+  ])
+  expect report(firing.fire(load, 10, [])) == """
+     1  bare stoneware cup             ASHGLASS (glassy)         16 coins
+        Melted ash has wrapped it in runs of bottle green.
+        1236°C, ash 54, at L1, open to the fire.
+
+     2  bare stoneware jar             PLAIN (pale)              39 coins
+        Quiet bare clay, the color of biscuit. Its ring is dull.
+        1160°C, ash 6, at L2, behind cup 1 and cup 3.
+
+     3  bare stoneware cup             ASHGLASS (glassy)         16 coins
+        Melted ash has wrapped it in runs of bottle green. Buyers have seen its
+        like: 6% off.
+        1236°C, ash 54, at M1, open to the fire.
+
+     4  bare stoneware bowl            SESAME (pale)             49 coins
+        Golden specks of ash lie on it like scattered seeds. A neighbor has left
+        its shadow across the face.
+        1215°C, ash 20, at F3, behind cup 5.
+
+     5  bare stoneware cup             ASHGLASS (glassy)         15 coins
+        Melted ash has wrapped it in runs of bottle green. Buyers have seen its
+        like: 12% off.
+        1236°C, ash 34, at F1, open to the fire.
+
+     6  bare stoneware cup             UNDERFIRED (ruined)        0 coins
+        It never matured, and it's still soft enough to scratch.
+        1103°C, ash 2, at L4, behind jar 2.
+
+    Sales 135, less wood 150, less clay and coatings 26: a loss of 41.
+
+    """
+}
+
+test "the printed prices are the ones that are paid" (attempts: List<Placed>, wood: Wood) {
+  load = load_of(attempts)
+  if firing.unfit(load) is not none { return }
+
+  fired = firing.fire(load, wood, [])
+  printed = report(fired).lines().filter_map(line => {
+    words = line.words().list()
+    if words.last() is some("coin" | "coins") { words[words.size - 2].to_int() } else { none }
+  })
+
+  expect printed.size == load.pots.size and printed.sum() == fired.takings()
+}

@@ -11,7 +11,7 @@ pub const starting_purse = 100
 
 pub type Days = Int where 0 <= it <= days_per_season
 
-pub type Refusal = no_such_pot(Number) | no_time(Form, left: Days) | no_room
+pub type Refusal = no_such_pot(Number) | no_time(Form) | no_room
 
 // An unfired pot is either on the rack or in the load.
 pub type Pottery {
@@ -35,7 +35,7 @@ pub fn Pottery.find(self, number: Number) -> Pot? {
 }
 
 pub fn Pottery.make(edit self, form: Form, clay: Clay, coating: Coating) -> Pot {
-  if form.days > @days_left { fail Refusal.no_time(form, @days_left) }
+  if form.days > @days_left { fail Refusal.no_time(form) }
 
   for number in 1..=max_number {
     if @find(number) is not none { continue }

@@ -10,7 +10,7 @@ fn Pottery.load_cups(edit self, names: Str) {
 test "pots take days, and scrapping one gives them back and frees its number" {
   var pottery = Pottery()
   for _ in 0..6 { _ = pottery.make(:jar, :stoneware, :bare) }
-  expect pottery.make(:jar, :stoneware, :bare) fails Refusal.no_time(:jar, 4)
+  expect pottery.make(:jar, :stoneware, :bare) fails Refusal.no_time(:jar)
 
   _ = pottery.scrap(2)
   expect pottery.days_left == 10 and pottery.make(:cup, :stoneware, :bare).number == 2

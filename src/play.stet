@@ -1,0 +1,144 @@
+// Carries out a command, and words the reply.
+import ./command { Action, Batch, Mistake, Move, Query }
+import ./drawing
+import ./firing { Unfit }
+import ./flame { Wood }
+import ./guide
+import ./kiln { Misfit, Shelf }
+import ./pots { Pot, max_number }
+import ./pottery { Pottery, Refusal }
+import ./prose
+import ./unloading
+
+// Why an action wasn't carried out, in the player's words.
+pub data Refused { reason: Text }
+
+// An action on several pots is done for all of them or for none.
+pub fn act(edit pottery: Pottery, action: Action) -> Text {
+  claim if fails { identical(pottery, old pottery) }
+
+  var trial = copy pottery
+  reply = attempt(edit trial, action) catch e {
+    reason = match e {
+      Refusal(refusal) => explain_refusal(refusal)
+      Misfit(misfit) => explain_misfit(misfit)
+      Unfit(unfit) => explain_unfit(unfit)
+    }
+
+    fail Refused { reason }
+  }
+
+  pottery = trial
+  reply
+}
+
+fn attempt(edit pottery: Pottery, action: Action) -> Text {
+  match action {
+    :make(batch) => make(edit pottery, batch)
+    :coat(numbers, coating) => list("Coated", numbers.map(number => pottery.coat(number, coating)))
+    :scrap(numbers) =>
+      list("Scrapped", numbers.map(number => pottery.scrap(number))) + days_left(pottery)
+    :place(moves) => place(edit pottery, moves)
+    :lift(numbers) => {
+      list("On the rack", numbers.map(number => pottery.lift(number)))
+        + drawing.draft_warning(pottery.load.pots)
+    }
+    :lift_all => {
+      for placed in copy pottery.load.pots { _ = pottery.lift(placed.pot.number) }
+      list("On the rack", pottery.rack)
+    }
+    :fire(wood) => fire(edit pottery, wood)
+  }
+}
+
+fn make(edit pottery: Pottery, batch: Batch) -> Text {
+  var made = List<Pot>()
+  for _ in 0..batch.count {
+    made.push(pottery.make(batch.form, batch.clay, batch.coating))
+  }
+
+  list("Made", made) + days_left(pottery)
+}
+
+fn place(edit pottery: Pottery, moves: [Move]) -> Text {
+  // Lifting them all first lets pots trade places.
+  for move in moves { _ = pottery.lift(move.number) }
+  for move in moves { pottery.place(move.number, move.corner, move.is_turned) }
+
+  touched = Shelf.all.filter(shelf => moves.any(move => move.corner.shelf == shelf))
+  drawing.shelves(pottery.load.pots, touched)
+}
+
+fn fire(edit pottery: Pottery, wood: Wood) -> Text {
+  fired = pottery.fire(wood)
+  "You burn {wood.with_noun("stack", "stacks")} of wood, wait for the kiln to cool, and unbrick the door.\n\n"
+    + unloading.report(fired)
+    + "\n"
+    + status(pottery)
+}
+
+pub fn answer(pottery: Pottery, query: Query) -> Text {
+  match query {
+    :help => guide.help()
+    :guide => guide.craft()
+    :status => status(pottery)
+    :kiln => drawing.whole_kiln(pottery.load.pots) + "\n" + list("On the rack", pottery.rack)
+  }
+}
+
+pub fn status(pottery: Pottery) -> Text {
+  var text = "Purse: {pottery.purse}. {days_left(pottery)}"
+  if not pottery.rack.is_empty() { text.add(list("On the rack", pottery.rack)) }
+  if not pottery.load.pots.is_empty() {
+    cost = pottery.load.pots.sum(placed => placed.pot.cost())
+    text.add("In the kiln: {pottery.load.pots.size.with_noun("pot", "pots")}, ")
+    text.add("whose clay and coatings will cost {cost}.\n")
+    text.add(drawing.draft_warning(pottery.load.pots))
+  }
+
+  text
+}
+
+fn days_left(pottery: Pottery) -> Text {
+  "{pottery.days_left.with_noun("day", "days")} left at the wheel.\n"
+}
+
+fn list(heading: Str, pots: [Pot]) -> Text {
+  if pots.is_empty() { return "{heading}: nothing.\n" }
+  "{heading}:\n" + prose.pot_lines(pots).map(line => prose.paragraph(line, 2)).join("")
+}
+
+pub fn explain_mistake(mistake: Mistake) -> Text {
+  match mistake {
+    :unknown_verb => "That isn't a command. Type help for the list."
+    :misused(verb) => "Write it like this: {verb.usage}\nThat will {verb.purpose}."
+  }
+}
+
+fn explain_refusal(refusal: Refusal) -> Text {
+  match refusal {
+    :no_such_pot(number) => "You have no pot {number}."
+    :no_time(form) => "There aren't enough days left for that. A {form.name} takes {form.days}."
+    :no_room => "The workshop holds only {max_number} pots. Fire or scrap some."
+  }
+}
+
+fn explain_misfit(misfit: Misfit) -> Text {
+  match misfit {
+    :too_tall(placed) => {
+      shelf = placed.corner.shelf
+      "Your {prose.label(placed.pot)} is {placed.pot.form.height} hands high, "
+        + "and the {shelf.name} shelf has room for {shelf.headroom}."
+    }
+    :overhangs(placed) =>
+      "At {placed.corner.name()}, {prose.label(placed.pot)} would hang off the shelf."
+    :collides(placed, other) => {
+      "At {placed.corner.name()}, {prose.label(placed.pot)} would overlap {prose.label(other.pot)}."
+    }
+  }
+}
+
+table explain_unfit(unfit: Unfit) -> Text {
+  :empty  => "The kiln is empty, so no wood was burned."
+  :choked => "{drawing.choked_warning}\nNo wood was burned."
+}

@@ -9,6 +9,7 @@ import ./pots { Pot, max_number }
 import ./pottery { Pottery, Refusal }
 import ./prose
 import ./unloading
+import ./year { Reckoning }
 
 // Why an action wasn't carried out, in the player's words.
 pub data Refused { reason: Text }
@@ -70,11 +71,30 @@ fn place(edit pottery: Pottery, moves: [Move]) -> Text {
 }
 
 fn fire(edit pottery: Pottery, wood: Wood) -> Text {
-  fired = pottery.fire(wood)
-  "You burn {wood.with_noun("stack", "stacks")} of wood, wait for the kiln to cool, and unbrick the door.\n\n"
-    + unloading.report(fired)
-    + "\n"
-    + status(pottery)
+  unloaded = pottery.fire(wood)
+  stacks = wood.with_noun("stack", "stacks")
+  var text = "You burn {stacks} of wood, wait for the kiln to cool, and unbrick the door.\n\n"
+  text.add("{unloading.report(unloaded.firing)}\n")
+  if unloaded.reckoning is some(reckoning) {
+    text.add("{prose.paragraph("The year is over. {tell_reckoning(reckoning)}")}\n")
+  }
+
+  text + status(pottery)
+}
+
+fn tell_reckoning(reckoning: Reckoning) -> Text {
+  match reckoning {
+    :paid_rent => "You count out {year.rent} coins of rent, and the kiln is yours for another."
+    :bought => {
+      "You pay the rent of {year.rent}, and then lay {year.purchase_price} more on the table. "
+        + "THE POTTERY IS YOURS! Fire it for as long as you like, with no rent to pay."
+    }
+    :kept => "No landlord comes. You sweep the shelves of your own kiln."
+    :evicted => {
+      "You can't pay what you owe, and THE POTTERY IS LOST. You take your notebook and your rack "
+        + "to the next valley, and start again with {year.starting_purse} borrowed coins."
+    }
+  }
 }
 
 pub fn answer(pottery: Pottery, query: Query) -> Text {
@@ -87,7 +107,13 @@ pub fn answer(pottery: Pottery, query: Query) -> Text {
 }
 
 pub fn status(pottery: Pottery) -> Text {
-  var text = "Purse: {pottery.purse}. {days_left(pottery)}"
+  var text = "It's {year.date(pottery.notebook.size)}. Purse: {pottery.finances.purse}. "
+  text.add(days_left(pottery))
+  if not pottery.finances.is_owner {
+    text.add("Rent of {year.rent} is due after winter. ")
+    text.add("With {year.purchase_price} more, you'll buy the pottery.\n")
+  }
+
   if not pottery.rack.is_empty() { text.add(list("On the rack", pottery.rack)) }
   if not pottery.load.pots.is_empty() {
     cost = pottery.load.pots.sum(placed => placed.pot.cost())

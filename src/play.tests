@@ -37,7 +37,7 @@ test "a choked load is flagged as it's built, and again in place of firing" {
   _ = say(edit pottery, "make 3 platters; make 3 dishes; place 1 A1 4 D1 2 F1 5 I1 3 K1")
   expect say(edit pottery, "place 6 N1").contains("CHOKED")
   expect say(edit pottery, "status").contains("CHOKED")
-  expect say(edit pottery, "fire 10").contains("CHOKED") and pottery.purse == 100
+  expect say(edit pottery, "fire 10").contains("CHOKED") and pottery.finances.purse == 100
   expect not say(edit pottery, "lift 6").contains("CHOKED")
   expect say(edit pottery, "fire 10").contains("Sales")
 }
@@ -60,8 +60,8 @@ test "no pot is lost or doubled, and the purse moves by what the unloading says"
     expect numbers(pottery).size == numbers(was).size + added
     expect Set.of(numbers(pottery)).size == numbers(pottery).size
 
-    gain = pottery.purse - was.purse
-    if action is :fire(_) {
+    gain = pottery.finances.purse - was.finances.purse
+    if action is :fire(_) and not reply.contains("The year is over") {
       expect reply.contains(if gain < 0 { "loss of {-gain}." } else { "profit of {gain}." })
     }
   }
@@ -69,4 +69,14 @@ test "no pot is lost or doubled, and the purse moves by what the unloading says"
 
 fn numbers(pottery: Pottery) -> List<Int> {
   pottery.rack.map(pot => Int(pot.number)) + pottery.load.pots.map(placed => Int(placed.pot.number))
+}
+
+test "the landlord comes after every fourth firing" {
+  var pottery = Pottery()
+  for firings in 1..=8 {
+    reply = say(edit pottery, "make cup; place 1 A1; fire 10")
+    expect reply.contains("The year is over") == (firings % 4 == 0)
+  }
+
+  expect status(pottery).starts_with("It's spring of year 3. Purse: 100.")
 }

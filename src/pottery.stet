@@ -5,9 +5,9 @@ import ./firing { Firing }
 import ./flame { Wood }
 import ./kiln { Load, Placed, Square }
 import ./pots { Clay, Coating, Form, Number, Pot, max_number }
+import ./year { Finances, Reckoning }
 
 pub const days_per_season = 40
-pub const starting_purse = 100
 
 pub type Days = Int where 0 <= it <= days_per_season
 
@@ -15,7 +15,7 @@ pub type Refusal = no_such_pot(Number) | no_time(Form) | no_room
 
 // An unfired pot is either on the rack or in the load.
 pub type Pottery {
-  pub readonly purse: Int = starting_purse,
+  pub readonly finances: Finances = Finances {},
   pub readonly days_left: Days = days_per_season,
   pub readonly rack: List<Pot> = [],
   pub readonly load: Load,
@@ -26,7 +26,7 @@ pub type Pottery {
     @notebook.size >= (old @notebook).size and @notebook[..(old @notebook).size] == old @notebook
   }
   // Money only moves when the kiln is fired.
-  claim every method except [fire] { @purse == old @purse }
+  claim every method except [fire] { @finances == old @finances }
 
 pub fn Pottery.new() -> Pottery { Pottery { load: Load() } }
 
@@ -88,32 +88,43 @@ pub fn Pottery.recent_finishes(self) -> List<Finish> {
   last.sales.map(sale => sale.piece.finish)
 }
 
+// `reckoning` is how the year ended, if this was its last firing.
+pub data Unloaded { firing: Firing, reckoning: Reckoning? }
+
 // Fires the load, sells it, pays for it and starts the next season.
-pub fn Pottery.fire(edit self, wood: Wood) -> Firing {
+pub fn Pottery.fire(edit self, wood: Wood) -> Unloaded {
   claim succeeds == (draft.has_route(old @load.pots) and not (old @load.pots).is_empty())
   claim if fails { identical(self, old self) }
   claim if succeeds {
-    firing.is_record_of(result, old @load)
-      and result.wood == wood
-      and @notebook == old @notebook + [result]
+    firing.is_record_of(result.firing, old @load)
+      and result.firing.wood == wood
+      and @notebook == old @notebook + [result.firing]
       and @load.pots.is_empty()
       and @rack == old @rack
   }
 
+  claim if succeeds { (result.reckoning is not none) == (@notebook.size % 4 == 0) }
   claim if succeeds {
-    @purse
-      == old @purse
-        + result.sales.sum(sale => sale.price)
-        - result.sales.sum(sale => sale.piece.placed.pot.cost())
-        - wood * firing.wood_price
+    earned = old @finances.purse
+      + result.firing.sales.sum(sale => sale.price)
+      - result.firing.sales.sum(sale => sale.piece.placed.pot.cost())
+      - wood * firing.wood_price
+    match result.reckoning {
+      none | some(:kept) => @finances.purse == earned
+      some(:paid_rent) => @finances.purse == earned - year.rent
+      some(:bought) => @finances.purse == earned - year.rent - year.purchase_price
+      some(:evicted) => @finances.purse == year.starting_purse and earned < year.rent
+    }
   }
 
   if firing.unfit(@load) is some(reason) { fail reason }
 
   fired = firing.fire(@load, wood, @recent_finishes())
-  @purse += fired.profit()
+  @finances.purse += fired.profit()
   @notebook.push(fired)
   @load = Load()
   @days_left = days_per_season
-  fired
+
+  is_year_over = @notebook.size % year.firings_a_year == 0
+  Unloaded { firing: fired, reckoning: if is_year_over { @finances.reckon() } else { none } }
 }

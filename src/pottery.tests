@@ -33,9 +33,9 @@ test "a firing sells the load, and leaves the rack for next season" {
   var pottery = Pottery()
   pottery.load_cups("H1 H2")
   _ = pottery.make(:jar, :porcelain, :celadon)
-  fired = pottery.fire(10)
+  fired = pottery.fire(10).firing
   expect fired.sales.map(sale => (sale.piece.finish, sale.price)) == [(:ashglass, 16), (:plain, 6)]
-  expect pottery.purse == 100 + 22 - 150 - 4
+  expect pottery.finances.purse == 100 + 22 - 150 - 4
   expect pottery.rack.size == 1 and pottery.days_left == days_per_season
 
   _ = pottery.scrap(3)
@@ -48,10 +48,10 @@ test "an empty or choked kiln isn't fired, and one gap is enough" {
 
   pottery.load_cups("A1 B1 C1 D1 E1 F4 G4 H4 I4 J4 K8 L8 M8 N8 O8")
   expect pottery.fire(10) fails firing.Unfit.choked
-  expect pottery.purse == starting_purse
+  expect pottery.finances.purse == year.starting_purse
 
   _ = pottery.lift(8)
-  expect pottery.fire(10).sales.size == 14
+  expect pottery.fire(10).firing.sales.size == 14
 }
 
 test "the numbers run out if pots are hoarded" {

@@ -1,0 +1,61 @@
+// The seasons, and the landlord's visit at the end of each year.
+
+pub type Season = spring | summer | autumn | winter
+
+pub const firings_a_year = 4
+pub const starting_purse = 100
+pub const rent = 600
+pub const purchase_price = 4000
+
+// `done` counts the firings before the one that's meant.
+pub fn date(done: Size) -> Text {
+  "{Season.all[done % firings_a_year].name} of year {done / firings_a_year + 1}"
+}
+
+pub data Finances { purse: Int = starting_purse, is_owner: Bool = false }
+
+pub type Reckoning = paid_rent | bought | kept | evicted
+
+// Settles a year. A potter who can't meet what's owed starts again somewhere else.
+pub fn Finances.reckon(edit self) -> Reckoning {
+  spec due = if old @is_owner { 0 } else { rent }
+  claim (result == :evicted) == (old @purse < due)
+  claim (result == :bought) == (not old @is_owner and old @purse >= rent + purchase_price)
+  claim @purse == match result {
+    :evicted => starting_purse
+    :bought => old @purse - rent - purchase_price
+    :paid_rent | :kept => old @purse - due
+  }
+
+  // Nobody starts a year in debt.
+  claim @purse >= 0
+
+  if not @is_owner { @purse -= rent }
+  if @purse < 0 {
+    self = Finances {}
+    return :evicted
+  }
+
+  if @is_owner { return :kept }
+  if @purse < purchase_price { return :paid_rent }
+
+  @purse -= purchase_price
+  @is_owner = true
+  :bought
+}
+
+expect [0, 3, 4].map(done => date(done))
+  == ["spring of year 1", "winter of year 1", "spring of year 2"]
+
+test "each way that a year can end" {
+  (was, reckoning, now) = each(
+    (Finances { purse: 599 }, Reckoning.evicted, Finances { purse: 100 }),
+    (Finances { purse: 600 }, Reckoning.paid_rent, Finances { purse: 0 }),
+    (Finances { purse: 4599 }, Reckoning.paid_rent, Finances { purse: 3999 }),
+    (Finances { purse: 4600 }, Reckoning.bought, Finances { purse: 0, is_owner: true }),
+    (Finances { purse: 0, is_owner: true }, Reckoning.kept, Finances { purse: 0, is_owner: true }),
+    (Finances { purse: -1, is_owner: true }, Reckoning.evicted, Finances { purse: 100 }),
+  )
+  var finances = copy was
+  expect finances.reckon() == reckoning and finances == now
+}

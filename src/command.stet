@@ -31,7 +31,7 @@ pub table Verb | usage: Str                      | purpose: Str {
   lift         | "lift 1 2"                      | "take pots out of the kiln (or: lift all)"
   kiln         | "kiln"                          | "see the shelves, and where flame would go"
   fire         | "fire 10"                       | "burn 1 to {max_wood} stacks of wood, and unload"
-  status       | "status"                        | "see your purse, your days and your rack"
+  status       | "status"                        | "see your purse, your rack and the orders"
   guide        | "guide"                         | "read about forms, clays, coatings and fire"
   help         | "help"                          | "see this list"
   quit         | "quit"                          | "stop playing"

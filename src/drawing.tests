@@ -7,7 +7,7 @@ test "a shelf shows its pots, and the flame that parts around them" {
      A | >>> >>  >>  >>  >>  >>  >>  >> |  bare stoneware cup: 1 3
      B |[ 1]  .   >   >   > [ 3]  .   . |  bare stoneware bowl: 12
      C | >>> >>> >>> >>> >>> >>> >>  >> |
-     D | >>  >>>[12][12]  .   .   .   > |
+     D | >>  >>>[12][12]  .   .   .   . |
      E | >>  >> [12][12]  .   .   .   . |
 
     """

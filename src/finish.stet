@@ -111,3 +111,15 @@ table sound_finish(clay: Clay, coating: Coating, heat: Int, ash: Ash) -> Finish 
   _          | :celadon | _           | :dusted => :olive
   _          | :celadon | _           | :thick  => :waterfall
 }
+
+// The hint that comes with an order. The heat and the ash are for the potter to find.
+pub table recipe(finish: Finish) -> Str {
+  :plain or :sesame or :ashglass or :dragonfly => "bare"
+  :blush or :scarlet or :toast or :moss        => "slip"
+  :honey or :tortoiseshell                     => "amber"
+  :snow or :ember or :smoke                    => "shino"
+  :mirror or :oilspot or :harefur or :teadust  => "tenmoku"
+  :jade or :olive or :waterfall                => "celadon"
+  :sky                                         => "celadon porcelain"
+  :underfired or :slumped or :crusted or :fused or :dry => "any"
+}

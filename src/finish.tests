@@ -29,3 +29,15 @@ test "just the ruined finishes are worthless" {
   finish = each(Finish.all)
   expect (finish.surface == :ruined) == (finish.value_percent == 0)
 }
+
+test "the hint for a finish names the coating that gives it" {
+  coating = each(Coating.all)
+  for clay in Clay.all {
+    for heat in 1000..=1340 by 10 {
+      for ash in [0, 10, 30] {
+        finish = finish_of(clay, coating, heat, ash)
+        expect not finish.is_success() or recipe(finish).starts_with(coating.name)
+      }
+    }
+  }
+}

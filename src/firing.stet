@@ -4,6 +4,7 @@ import ./finish { Finish, finish_of }
 import ./flame { Flow, Wood }
 import ./kiln { Load, Placed }
 import ./market { Piece, Sale }
+import ./orders { Order }
 
 pub const wood_price = 15
 
@@ -38,7 +39,7 @@ spec fn is_explained(piece: Piece) -> Bool {
   piece.finish == finish_of(pot.clay, pot.coating, piece.exposure.heat, piece.exposure.ash)
 }
 
-pub fn fire(load: Load, wood: Wood, recent: [Finish]) -> Firing {
+pub fn fire(load: Load, wood: Wood, recent: [Finish], orders: [Order]) -> Firing {
   proved require draft.has_route(load.pots)
   claim result.wood == wood and is_record_of(result, load)
 
@@ -49,5 +50,5 @@ pub fn fire(load: Load, wood: Wood, recent: [Finish]) -> Firing {
     Piece { placed, exposure, finish }
   })
 
-  Firing { wood, sales: market.sell(pieces, recent) }
+  Firing { wood, sales: market.sell(pieces, recent, orders) }
 }

@@ -43,7 +43,7 @@ table pull(direction: Direction, is_toward_chimney: Bool) -> Int {
 fn catch_by_pot(stream: Stream, direction: Direction) -> Stream {
   match direction {
     :ahead => stream.percent(22, 40)
-    :left | :right => stream.percent(6, 3)
+    :left | :right => stream.percent(9, 3)
     :back => Stream {}
   }
 }
@@ -133,7 +133,7 @@ table shelf_ash_percent(shelf: Shelf) -> Int {
 }
 
 // The heat that soaks in at the front of the middle shelf, with no flame on it.
-pub fn soak(wood: Wood) -> Int { 20 + 2660 * wood / (2 * wood + 5) }
+pub fn soak(wood: Wood) -> Int { 20 + 1420 * wood / (wood + 3) }
 
 pub fn Flow.exposure(self, placed: Placed, wood: Wood) -> Exposure {
   var total = Stream {}, face = List.filled(placed.rows(), 0)
@@ -145,7 +145,7 @@ pub fn Flow.exposure(self, placed: Placed, wood: Wood) -> Exposure {
 
   shelf = placed.corner.shelf
   taken = total.share(2, placed.rows() + placed.columns())  // A big pot spreads it thinner.
-  licked = 330 * taken.flame / (taken.flame + full_stream / 3)
+  licked = 270 * taken.flame / (taken.flame + full_stream / 3)
   heat = soak(wood) + shelf_heat(shelf) - 6 * placed.corner.column + licked
 
   thickest = face.max() else panic("a pot has a face")

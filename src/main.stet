@@ -7,12 +7,14 @@ import ./play
 import ./pottery { Pottery }
 
 // Run a wood-fired pottery. Type help inside the game for its commands.
-data Options {}
+data Options {
+  seed: u32?,  // get the same customers as another game with this seed
+}
 
 Options is cli.Cli
 
-fn run() {
-  var pottery = Pottery()
+fn run(options: Options) {
+  var pottery = Pottery(options.seed else u32(Random.below(1 << 32)))
   Console.print(guide.welcome())
   Console.print(play.status(pottery))
 
@@ -35,7 +37,7 @@ fn run() {
 }
 
 fn main() -> u8 {
-  _ = cli.read<Options>("four-firings") catch e { return cli.report(e) }
-  run() catch e { return io.report(1, "four-firings: {e}") }
+  options = cli.read<Options>("four-firings") catch e { return cli.report(e) }
+  run(options) catch e { return io.report(1, "four-firings: {e}") }
   0
 }

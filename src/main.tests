@@ -5,7 +5,7 @@ fn with_game(scene: fn()) { scenarios.run(main, autostart: false, scene) }
 
 // What a session prints, which has to end well.
 fn session(input: [u8]) -> Text {
-  ended = run_command("", input: input)
+  ended = run_command("--seed 1", input: input)
   expect ended.exit_code == 0 and ended.stderr == ""
   ended.stdout
 }

@@ -2,13 +2,15 @@
 import ./finish { Finish }
 import ./flame { Exposure }
 import ./kiln { Placed }
+import ./orders { Order }
 import ./pots { Clay }
 
 // A fired pot, with where it stood and what reached it.
 pub data Piece { placed: Placed, exposure: Exposure, finish: Finish }
 
-// `demand_percent` is less than 100 if buyers had seen the finish before.
-pub data Sale { piece: Piece, price: Int, demand_percent: Int }
+// `demand_percent` is less than 100 if buyers had seen the finish before. The price includes the
+// bonus for `order`.
+pub data Sale { piece: Piece, price: Int, demand_percent: Int, order: Order? }
 
 pub table Ring | value_percent: Int {
   dull         | 85
@@ -41,7 +43,7 @@ pub fn Piece.worth(self) -> Int {
 pub fn demand_percent(seen: Size) -> Int { max(100 - 6 * seen, 40) }
 
 // Sells a firing. `recent` has the finish of each piece in the firing before it.
-pub fn sell(pieces: [Piece], recent: [Finish]) -> List<Sale> {
+pub fn sell(pieces: [Piece], recent: [Finish], orders: [Order]) -> List<Sale> {
   claim result.size == pieces.size
   claim every i, sale in result { sale.piece == pieces[i] and is_priced(sale) }
 
@@ -50,11 +52,21 @@ pub fn sell(pieces: [Piece], recent: [Finish]) -> List<Sale> {
     seen = recent.count(finish => finish == piece.finish)
       + pieces.count(other => other.finish == piece.finish and sells_before(other, piece))
     demand = demand_percent(seen)
-    price = (piece.worth() * demand).ceil_div(100)
-    sales.push(Sale { piece, price, demand_percent: demand })
+    order = orders.first_where(order => gets_order(piece, order, pieces))
+    price = (piece.worth() * demand).ceil_div(100) + (order?.bonus() else 0)
+    sales.push(Sale { piece, price, demand_percent: demand, order })
   }
 
   sales
+}
+
+// A customer takes just one piece, the best of those that fit the order.
+fn gets_order(piece: Piece, order: Order, pieces: [Piece]) -> Bool {
+  fits(piece, order) and not pieces.any(other => fits(other, order) and sells_before(other, piece))
+}
+
+fn fits(piece: Piece, order: Order) -> Bool {
+  piece.finish.is_success() and piece.finish == order.finish and piece.placed.pot.form == order.form
 }
 
 // The best piece goes first, so that it gets the best of the demand.

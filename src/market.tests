@@ -5,8 +5,8 @@ fn piece(number: Number, form: Form, finish: Finish, heat: Int = 1220) -> Piece 
   Piece { placed: bare(number, form, "K1"), exposure: Exposure { heat, ash: 0 }, finish }
 }
 
-fn prices(pieces: [Piece], recent: [Finish] = []) -> List<Int> {
-  sell(pieces, recent).map(sale => sale.price)
+fn prices(pieces: [Piece], recent: [Finish] = [], orders: [Order] = []) -> List<Int> {
+  sell(pieces, recent, orders).map(sale => sale.price)
 }
 
 test "the form, the finish and the ring set the worth" {
@@ -34,3 +34,15 @@ test "buyers remember the last firing, but always pay something" {
 }
 
 expect prices([piece(1, :jar, :slumped)]) == [0]
+
+test "an order's bonus is paid once, for the right form and finish" {
+  pieces = [
+    piece(1, :jar, :jade),
+    piece(2, :bowl, :jade),
+    piece(3, :bowl, :jade),
+    piece(4, :bowl, :snow),
+  ]
+  expect prices(pieces) == [135, 60, 56, 42]
+  expect prices(pieces, [], [Order { customer: :poet, form: :bowl, finish: :jade }])
+    == [135, 130, 56, 42]
+}

@@ -1,10 +1,12 @@
 // Carries out a command, and words the reply.
 import ./command { Action, Batch, Mistake, Move, Query }
 import ./drawing
+import ./finish { Finish }
 import ./firing { Unfit }
 import ./flame { Wood }
 import ./guide
 import ./kiln { Misfit, Shelf }
+import ./market
 import ./pots { Pot, max_number }
 import ./pottery { Pottery, Refusal }
 import ./prose
@@ -114,6 +116,12 @@ pub fn status(pottery: Pottery) -> Text {
     text.add("With {year.purchase_price} more, you'll buy the pottery.\n")
   }
 
+  for order in pottery.orders() {
+    text.add("Wanted by {order.customer.title}: one {order.finish.name} {order.form.name} ")
+    text.add("({finish.recipe(order.finish)}), for {order.bonus()} extra.\n")
+  }
+
+  text.add(tired_of(pottery.recent_finishes()))
   if not pottery.rack.is_empty() { text.add(list("On the rack", pottery.rack)) }
   if not pottery.load.pots.is_empty() {
     cost = pottery.load.pots.sum(placed => placed.pot.cost())
@@ -123,6 +131,17 @@ pub fn status(pottery: Pottery) -> Text {
   }
 
   text
+}
+
+fn tired_of(recent: [Finish]) -> Text {
+  seen = Finish.all.filter(finish => finish.surface != :ruined and recent.has(finish))
+  if seen.is_empty() { return "" }
+
+  discounts = seen.map(finish => {
+    "{finish.name} {100 - market.demand_percent(recent.count(sold => sold == finish))}%"
+  })
+
+  prose.paragraph("After the last firing, buyers pay less for {prose.series(discounts)}.")
 }
 
 fn days_left(pottery: Pottery) -> Text {

@@ -13,7 +13,7 @@ fn say(edit pottery: Pottery, lines: Str) -> Text {
 }
 
 test "a command that fails partway does nothing, and says why" {
-  var pottery = Pottery()
+  var pottery = Pottery(1)
   _ = say(edit pottery, "make 2 bowls; make vase; place 1 A1")
   was = copy pottery
   expect say(edit pottery, "make 6 jars")
@@ -27,13 +27,13 @@ test "a command that fails partway does nothing, and says why" {
 }
 
 test "two pots can trade places" {
-  var pottery = Pottery()
+  var pottery = Pottery(1)
   _ = say(edit pottery, "make 2 cups; place 1 A1 2 A2; place 1 A2 2 A1")
   expect pottery.load.find(1)?.corner.column == 2 and pottery.load.find(2)?.corner.column == 1
 }
 
 test "a choked load is flagged as it's built, and again in place of firing" {
-  var pottery = Pottery()
+  var pottery = Pottery(1)
   _ = say(edit pottery, "make 3 platters; make 3 dishes; place 1 A1 4 D1 2 F1 5 I1 3 K1")
   expect say(edit pottery, "place 6 N1").contains("CHOKED")
   expect say(edit pottery, "status").contains("CHOKED")
@@ -45,7 +45,7 @@ test "a choked load is flagged as it's built, and again in place of firing" {
 test "no pot is lost or doubled, and the purse moves by what the unloading says" (
   actions: List<Action>,
 ) {
-  var pottery = Pottery()
+  var pottery = Pottery(1)
   _ = say(edit pottery, "make 4 cups; make 2 bowls; place 1 A1 5 F2")
   for action in actions {
     was = copy pottery
@@ -72,7 +72,7 @@ fn numbers(pottery: Pottery) -> List<Int> {
 }
 
 test "the landlord comes after every fourth firing" {
-  var pottery = Pottery()
+  var pottery = Pottery(1)
   for firings in 1..=8 {
     reply = say(edit pottery, "make cup; place 1 A1; fire 10")
     expect reply.contains("The year is over") == (firings % 4 == 0)

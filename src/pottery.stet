@@ -4,6 +4,7 @@ import ./finish { Finish }
 import ./firing { Firing }
 import ./flame { Wood }
 import ./kiln { Load, Placed, Square }
+import ./orders { Order }
 import ./pots { Clay, Coating, Form, Number, Pot, max_number }
 import ./year { Finances, Reckoning }
 
@@ -15,6 +16,7 @@ pub type Refusal = no_such_pot(Number) | no_time(Form) | no_room
 
 // An unfired pot is either on the rack or in the load.
 pub type Pottery {
+  seed: u32,  // It decides the orders, and nothing else.
   pub readonly finances: Finances = Finances {},
   pub readonly days_left: Days = days_per_season,
   pub readonly rack: List<Pot> = [],
@@ -28,7 +30,7 @@ pub type Pottery {
   // Money only moves when the kiln is fired.
   claim every method except [fire] { @finances == old @finances }
 
-pub fn Pottery.new() -> Pottery { Pottery { load: Load() } }
+pub fn Pottery.new(seed: u32) -> Pottery { Pottery { seed, load: Load() } }
 
 pub fn Pottery.find(self, number: Number) -> Pot? {
   @rack.first_where(pot => pot.number == number) else @load.find(number)?.pot
@@ -82,6 +84,8 @@ pub fn Pottery.lift(edit self, number: Number) -> Pot {
   pot
 }
 
+pub fn Pottery.orders(self) -> List<Order> { orders.for_season(@seed, @notebook.size) }
+
 // The finish of each piece in the last firing, which buyers still remember.
 pub fn Pottery.recent_finishes(self) -> List<Finish> {
   last = @notebook.last() else return []
@@ -119,7 +123,7 @@ pub fn Pottery.fire(edit self, wood: Wood) -> Unloaded {
 
   if firing.unfit(@load) is some(reason) { fail reason }
 
-  fired = firing.fire(@load, wood, @recent_finishes())
+  fired = firing.fire(@load, wood, @recent_finishes(), @orders())
   @finances.purse += fired.profit()
   @notebook.push(fired)
   @load = Load()

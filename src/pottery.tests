@@ -8,7 +8,7 @@ fn Pottery.load_cups(edit self, names: Str) {
 }
 
 test "pots take days, and scrapping one gives them back and frees its number" {
-  var pottery = Pottery()
+  var pottery = Pottery(1)
   for _ in 0..6 { _ = pottery.make(:jar, :stoneware, :bare) }
   expect pottery.make(:jar, :stoneware, :bare) fails Refusal.no_time(:jar)
 
@@ -17,7 +17,7 @@ test "pots take days, and scrapping one gives them back and frees its number" {
 }
 
 test "a pot can be coated on the rack or in the kiln, and lifted out again" {
-  var pottery = Pottery()
+  var pottery = Pottery(1)
   pottery.load_cups("A1")
   _ = pottery.coat(1, :shino)
   expect pottery.rack.is_empty() and pottery.load.pots[0].pot.coating == :shino
@@ -30,7 +30,7 @@ test "a pot can be coated on the rack or in the kiln, and lifted out again" {
 }
 
 test "a firing sells the load, and leaves the rack for next season" {
-  var pottery = Pottery()
+  var pottery = Pottery(1)
   pottery.load_cups("H1 H2")
   _ = pottery.make(:jar, :porcelain, :celadon)
   fired = pottery.fire(10).firing
@@ -43,7 +43,7 @@ test "a firing sells the load, and leaves the rack for next season" {
 }
 
 test "an empty or choked kiln isn't fired, and one gap is enough" {
-  var pottery = Pottery()
+  var pottery = Pottery(1)
   expect pottery.fire(10) fails firing.Unfit.empty
 
   pottery.load_cups("A1 B1 C1 D1 E1 F4 G4 H4 I4 J4 K8 L8 M8 N8 O8")
@@ -55,7 +55,7 @@ test "an empty or choked kiln isn't fired, and one gap is enough" {
 }
 
 test "the numbers run out if pots are hoarded" {
-  var pottery = Pottery()
+  var pottery = Pottery(1)
   for count in [39, 39] {
     for _ in 0..count { _ = pottery.make(:cup, :stoneware, :bare) }
     pottery.load_cups("A1")

@@ -30,6 +30,10 @@ fn description(sale: Sale) -> Text {
     text.add(" Buyers have seen its like: {100 - sale.demand_percent}% off.")
   }
 
+  if sale.order is some(order) {
+    text.add(" It's just what {order.customer.title} ordered: {order.bonus()} extra!")
+  }
+
   text
 }
 

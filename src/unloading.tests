@@ -1,5 +1,6 @@
 import ./flame { Wood }
 import ./helpers { bare, load_of }
+import ./orders
 
 test "each piece gets a description, its conditions and a price" {
   load = load_of([
@@ -10,35 +11,36 @@ test "each piece gets a description, its conditions and a price" {
     bare(5, :cup, "F1"),
     bare(6, :cup, "L4"),
   ])
-  expect report(firing.fire(load, 10, [])) == """
+  expect report(firing.fire(load, 10, [], [])) == """
      1  bare stoneware cup             ASHGLASS (glassy)         16 coins
         Melted ash has wrapped it in runs of bottle green.
-        1236°C, ash 54, at L1, open to the fire.
+        1240°C, ash 54, at L1, open to the fire.
 
-     2  bare stoneware jar             PLAIN (pale)              39 coins
-        Quiet bare clay, the color of biscuit. Its ring is dull.
-        1160°C, ash 6, at L2, behind cup 1 and cup 3.
+     2  bare stoneware jar             PLAIN (pale)              45 coins
+        Quiet bare clay, the color of biscuit.
+        1191°C, ash 6, at L2, behind cup 1 and cup 3.
 
      3  bare stoneware cup             ASHGLASS (glassy)         16 coins
         Melted ash has wrapped it in runs of bottle green. Buyers have seen its
         like: 6% off.
-        1236°C, ash 54, at M1, open to the fire.
+        1240°C, ash 54, at M1, open to the fire.
 
      4  bare stoneware bowl            SESAME (pale)             49 coins
         Golden specks of ash lie on it like scattered seeds. A neighbor has left
         its shadow across the face.
-        1215°C, ash 20, at F3, behind cup 5.
+        1225°C, ash 20, at F3, behind cup 5.
 
      5  bare stoneware cup             ASHGLASS (glassy)         15 coins
         Melted ash has wrapped it in runs of bottle green. Buyers have seen its
         like: 12% off.
-        1236°C, ash 34, at F1, open to the fire.
+        1244°C, ash 34, at F1, open to the fire.
 
-     6  bare stoneware cup             UNDERFIRED (ruined)        0 coins
-        It never matured, and it's still soft enough to scratch.
-        1103°C, ash 2, at L4, behind jar 2.
+     6  bare stoneware cup             PLAIN (pale)               5 coins
+        Quiet bare clay, the color of biscuit. Its ring is dull. Buyers have seen
+        its like: 6% off.
+        1133°C, ash 2, at L4, behind jar 2.
 
-    Sales 135, less wood 150, less clay and coatings 26: a loss of 41.
+    Sales 146, less wood 150, less clay and coatings 26: a loss of 30.
 
     """
 }
@@ -47,7 +49,7 @@ test "the printed prices are the ones that are paid" (attempts: List<Placed>, wo
   load = load_of(attempts)
   if firing.unfit(load) is not none { return }
 
-  fired = firing.fire(load, wood, [])
+  fired = firing.fire(load, wood, [], orders.for_season(1, 0))
   printed = report(fired).lines().filter_map(line => {
     words = line.words().list()
     if words.last() is some("coin" | "coins") { words[words.size - 2].to_int() } else { none }

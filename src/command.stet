@@ -1,4 +1,5 @@
 // Reads what the player types.
+import ./finish { Finish }
 import ./flame { Wood, max_wood }
 import ./kiln { Square }
 import ./pots { Clay, Coating, Form, Number }
@@ -17,9 +18,10 @@ pub type Action =
   | lift(List<Number>)
   | lift_all
   | fire(Wood)
+  | repeat(firing: Count)
 
 // A command that only looks.
-pub type Query = help | guide | status | kiln
+pub type Query = help | guide | status | kiln | notebook | finish_page(Finish) | firing_page(Count)
 
 pub type Command = act(Action) | ask(Query) | quit
 
@@ -32,6 +34,8 @@ pub table Verb | usage: Str                      | purpose: Str {
   kiln         | "kiln"                          | "see the shelves, and where flame would go"
   fire         | "fire 10"                       | "burn 1 to {max_wood} stacks of wood, and unload"
   status       | "status"                        | "see your purse, your rack and the orders"
+  notebook     | "notebook"                      | "see your successes (or: notebook 3, notebook jade)"
+  repeat       | "repeat 3"                      | "make and place the load of an earlier firing"
   guide        | "guide"                         | "read about forms, clays, coatings and fire"
   help         | "help"                          | "see this list"
   quit         | "quit"                          | "stop playing"
@@ -61,10 +65,16 @@ fn parse_rest(verb: Verb, words: [Str]) -> Command? {
     :fire if words is [stacks] => :act(:fire(try Wood.of(try stacks.to_int())))
     :kiln if words.is_empty() => :ask(:kiln)
     :status if words.is_empty() => :ask(:status)
+    :notebook if words.is_empty() => :ask(:notebook)
+    :notebook if words is [word] => {
+      if Finish.from_name(word) is some(finish) { return :ask(:finish_page(finish)) }
+      :ask(:firing_page(try Count.of(try word.to_int())))
+    }
+    :repeat if words is [word] => :act(:repeat(try Count.of(try word.to_int())))
     :guide => :ask(:guide)
     :help => :ask(:help)
     :quit if words.is_empty() => :quit
-    :fire | :kiln | :status | :quit => none
+    :fire | :kiln | :status | :notebook | :repeat | :quit => none
   }
 }
 

@@ -7,6 +7,7 @@ import ./flame { Wood }
 import ./guide
 import ./kiln { Misfit, Shelf }
 import ./market
+import ./notebook
 import ./pots { Pot, max_number }
 import ./pottery { Pottery, Refusal }
 import ./prose
@@ -51,6 +52,12 @@ fn attempt(edit pottery: Pottery, action: Action) -> Text {
       list("On the rack", pottery.rack)
     }
     :fire(wood) => fire(edit pottery, wood)
+    :repeat(number) => {
+      wood = pottery.repeat(number - 1)
+      drawing.whole_kiln(pottery.load.pots)
+        + "\nFor the same finishes: fire {wood}\n"
+        + days_left(pottery)
+    }
   }
 }
 
@@ -77,6 +84,12 @@ fn fire(edit pottery: Pottery, wood: Wood) -> Text {
   stacks = wood.with_noun("stack", "stacks")
   var text = "You burn {stacks} of wood, wait for the kiln to cool, and unbrick the door.\n\n"
   text.add("{unloading.report(unloaded.firing)}\n")
+
+  found = notebook.discoveries(pottery.notebook).map(finish => "{finish.name}")
+  if not found.is_empty() {
+    text.add("{prose.paragraph("New in your notebook: {prose.series(found)}.")}\n")
+  }
+
   if unloaded.reckoning is some(reckoning) {
     text.add("{prose.paragraph("The year is over. {tell_reckoning(reckoning)}")}\n")
   }
@@ -104,6 +117,12 @@ pub fn answer(pottery: Pottery, query: Query) -> Text {
     :help => guide.help()
     :guide => guide.craft()
     :status => status(pottery)
+    :notebook => notebook.overview(pottery.notebook)
+    :finish_page(finish) => notebook.finish_page(pottery.notebook, finish)
+    :firing_page(number) => {
+      firing = pottery.notebook.get(number - 1) else return "{explain_refusal(:no_such_firing)}\n"
+      notebook.firing_page(firing, number - 1)
+    }
     :kiln => drawing.whole_kiln(pottery.load.pots) + "\n" + list("On the rack", pottery.rack)
   }
 }
@@ -164,6 +183,8 @@ fn explain_refusal(refusal: Refusal) -> Text {
   match refusal {
     :no_such_pot(number) => "You have no pot {number}."
     :no_time(form) => "There aren't enough days left for that. A {form.name} takes {form.days}."
+    :no_such_firing => "The notebook has no such firing."
+    :kiln_in_use => "Empty the kiln first, with: lift all"
     :no_room => "The workshop holds only {max_number} pots. Fire or scrap some."
   }
 }

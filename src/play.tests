@@ -1,3 +1,6 @@
+import ./helpers { load_of }
+import ./kiln { Placed }
+
 // Runs these lines, and returns the reply to the last.
 fn say(edit pottery: Pottery, lines: Str) -> Text {
   var reply = ""
@@ -53,6 +56,7 @@ test "no pot is lost or doubled, and the purse moves by what the unloading says"
     added = match action {
       :make(batch) => batch.count
       :scrap(scrapped) => -scrapped.size
+      :repeat(number) => was.notebook[number - 1].sales.size
       :fire(_) => -was.load.pots.size
       else => 0
     }
@@ -79,4 +83,40 @@ test "the landlord comes after every fourth firing" {
   }
 
   expect status(pottery).starts_with("It's spring of year 3. Purse: 100.")
+}
+
+test "repeating a firing gives the same pieces, whatever the season" (
+  attempts: List<Placed>,
+  wood: Wood,
+) {
+  var pottery = Pottery(1)
+  for placed in load_of(attempts).pots {
+    pot = pottery.make(placed.pot.form, placed.pot.clay, placed.pot.coating) catch _ { continue }
+    pottery.place(pot.number, placed.corner, placed.is_turned)
+  }
+
+  if firing.unfit(pottery.load) is not none { return }
+  _ = pottery.fire(wood)
+  _ = say(edit pottery, "make cup; make jar; place 1 A1; fire 3")
+
+  advice = say(edit pottery, "repeat 1")
+  expect advice.contains("fire {wood}\n")
+  _ = pottery.fire(wood)
+  results = pottery.notebook.map(fired => {
+    fired.sales.map(sale => (sale.piece.placed.corner, sale.piece.exposure, sale.piece.finish))
+  })
+
+  expect results[2] == results[0]
+}
+
+test "a repeat needs a firing, an empty kiln and the days" {
+  var pottery = Pottery(1)
+  expect say(edit pottery, "repeat 1") == "The notebook has no such firing."
+  expect say(edit pottery, "repeat 72057594037927938") == "The notebook has no such firing."
+  expect say(edit pottery, "notebook 1") == "The notebook has no such firing.\n"
+
+  _ = say(edit pottery, "make 2 jars; place 1 K1 2 K3; fire 10; make 5 jars; place 1 K1")
+  expect say(edit pottery, "repeat 1").starts_with("Empty the kiln")
+  expect say(edit pottery, "lift all; repeat 1").starts_with("There aren't enough days")
+  expect pottery.load.pots.is_empty() and pottery.days_left == 10
 }

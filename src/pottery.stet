@@ -12,7 +12,7 @@ pub const days_per_season = 40
 
 pub type Days = Int where 0 <= it <= days_per_season
 
-pub type Refusal = no_such_pot(Number) | no_time(Form) | no_room
+pub type Refusal = no_such_pot(Number) | no_time(Form) | no_room | no_such_firing | kiln_in_use
 
 // An unfired pot is either on the rack or in the load.
 pub type Pottery {
@@ -82,6 +82,20 @@ pub fn Pottery.lift(edit self, number: Number) -> Pot {
   }
 
   pot
+}
+
+// Makes new pots like those of an earlier firing, and sets them where those stood. It returns the
+// wood that was burned then.
+pub fn Pottery.repeat(edit self, index: Int) -> Wood {
+  earlier = copy (@notebook.get(index) else fail Refusal.no_such_firing)
+  if not @load.pots.is_empty() { fail Refusal.kiln_in_use }
+
+  for placed in earlier.load() {
+    pot = @make(placed.pot.form, placed.pot.clay, placed.pot.coating)
+    @place(pot.number, placed.corner, placed.is_turned)
+  }
+
+  earlier.wood
 }
 
 pub fn Pottery.orders(self) -> List<Order> { orders.for_season(@seed, @notebook.size) }

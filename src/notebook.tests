@@ -1,0 +1,36 @@
+import ./helpers { bare, load_of }
+
+fn two_firings() -> List<Firing> {
+  [
+    firing.fire(load_of([bare(1, :cup, "H1"), bare(2, :cup, "H2")]), 10, [], []),
+    firing.fire(
+      load_of([bare(1, :jar, "K1"), bare(2, :cup, "C3"), bare(3, :cup, "L3")]),
+      9,
+      [],
+      [],
+    ),
+  ]
+}
+
+test "the overview has the best piece of each success" {
+  expect overview(two_firings()) == """
+    You've found 3 of the 21 fine finishes, in 2 firings.
+
+    FINISH    pot                 at    heat  ash  wood  firing
+    plain     bare stoneware cup  H2  1200°C    4    10       1
+    sesame    bare stoneware cup  C3  1230°C   16     9       2
+    ashglass  bare stoneware jar  K1  1226°C   55     9       2
+
+    Name a finish or a firing's number for more, as in: notebook 2
+
+    """
+}
+
+test "a finish's page has every piece of it, with its neighbors" {
+  expect finish_page(two_firings(), :plain).contains("Firing 1, wood 10: bare stoneware cup")
+  expect finish_page(two_firings(), :plain).contains("at H2, behind cup 1.")
+  expect finish_page(two_firings(), :sky) == "No piece has come out sky yet.\n"
+}
+
+expect discoveries(two_firings()) == [:sesame]
+expect discoveries([]) == []

@@ -17,6 +17,7 @@ pub type Action =
   | place(List<Move>)
   | lift(List<Number>)
   | lift_all
+  | stack
   | fire(Wood)
   | repeat(firing: Count)
 
@@ -30,6 +31,7 @@ pub table Verb | usage: Str                      | purpose: Str {
   coat         | "coat 1 2 shino"                | "change the coating of pots, by number"
   scrap        | "scrap 1 2"                     | "scrap pots, and get their days back"
   place        | "place 1 F2 2 K4 turned"        | "set pots down, by their top left squares"
+  stack        | "stack"                         | "have the apprentice load whatever is on the rack"
   lift         | "lift 1 2"                      | "take pots out of the kiln (or: lift all)"
   kiln         | "kiln"                          | "see the shelves, and where flame would go"
   fire         | "fire 10"                       | "burn 1 to {max_wood} stacks of wood, and unload"
@@ -63,6 +65,7 @@ fn parse_rest(verb: Verb, words: [Str]) -> Command? {
     :lift if words is ["all"] => :act(:lift_all)
     :lift => :act(:lift(try parse_numbers(words)))
     :fire if words is [stacks] => :act(:fire(try Wood.of(try stacks.to_int())))
+    :stack if words.is_empty() => :act(:stack)
     :kiln if words.is_empty() => :ask(:kiln)
     :status if words.is_empty() => :ask(:status)
     :notebook if words.is_empty() => :ask(:notebook)
@@ -74,7 +77,7 @@ fn parse_rest(verb: Verb, words: [Str]) -> Command? {
     :guide => :ask(:guide)
     :help => :ask(:help)
     :quit if words.is_empty() => :quit
-    :fire | :kiln | :status | :notebook | :repeat | :quit => none
+    :stack | :fire | :kiln | :status | :notebook | :repeat | :quit => none
   }
 }
 

@@ -12,8 +12,9 @@ pub fn welcome() -> Text {
       "You have a wheel, a wood kiln and four firings a year to live on. Whatever stands nearest "
         + "the fire takes the flame and ash, and shelters what stands behind it. For a first try:"
     )
-    + "\n  make 3 cups shino\n  place 1 H1 2 H2 3 F4\n  fire 10\n\n"
-    + "A full kiln pays for its wood. Type help for commands, or guide for the craft.\n"
+    + "\n  make 3 cups shino\n  place 1 H1 2 H2 3 H6\n"
+    + "  make 2 jars\n  make 4 bowls slip\n  make 3 teapots tenmoku\n  stack\n  fire 10\n\n"
+    + "Type help for commands, or guide for the craft.\n"
 }
 
 pub fn help() -> Text {

@@ -10,11 +10,13 @@ fn session(input: [u8]) -> Text {
   ended.stdout
 }
 
-test "the welcome's first try gives three different finishes" with scenarios {
+test "the welcome's first try shows three finishes of one glaze, and makes a profit"
+    with scenarios {
   with_game(() => {
     suggested = guide.welcome().lines().filter(line => line.starts_with("  "))
     printed = session(suggested.join("\n"))
     expect ["SMOKE", "SNOW", "EMBER"].all(finish => printed.contains(finish))
+    expect printed.contains("a profit of")
   })
 }
 

@@ -1,4 +1,5 @@
 // Carries out a command, and words the reply.
+import ./apprentice
 import ./command { Action, Batch, Mistake, Move, Query }
 import ./drawing
 import ./finish { Finish }
@@ -47,6 +48,7 @@ fn attempt(edit pottery: Pottery, action: Action) -> Text {
       list("On the rack", numbers.map(number => pottery.lift(number)))
         + drawing.draft_warning(pottery.load.pots)
     }
+    :stack => stack(edit pottery)
     :lift_all => {
       for placed in copy pottery.load.pots { _ = pottery.lift(placed.pot.number) }
       list("On the rack", pottery.rack)
@@ -77,6 +79,17 @@ fn place(edit pottery: Pottery, moves: [Move]) -> Text {
 
   touched = Shelf.all.filter(shelf => moves.any(move => move.corner.shelf == shelf))
   drawing.shelves(pottery.load.pots, touched)
+}
+
+fn stack(edit pottery: Pottery) -> Text {
+  // Tall pots have the fewest places to go, and wide ones are the hardest to fit in late.
+  waiting = pottery.rack.sorted_by(pot => (-pot.form.height, -pot.form.width * pot.form.length))
+  for pot in waiting {
+    spot = apprentice.find_spot(pottery.load, pot) else continue
+    pottery.place(pot.number, spot.corner, spot.is_turned)
+  }
+
+  answer(pottery, :kiln)
 }
 
 fn fire(edit pottery: Pottery, wood: Wood) -> Text {

@@ -1,5 +1,7 @@
+import ./draft
 import ./helpers { load_of }
 import ./kiln { Placed }
+import ./pots { Form }
 
 // Runs these lines, and returns the reply to the last.
 fn say(edit pottery: Pottery, lines: Str) -> Text {
@@ -119,4 +121,25 @@ test "a repeat needs a firing, an empty kiln and the days" {
   expect say(edit pottery, "repeat 1").starts_with("Empty the kiln")
   expect say(edit pottery, "lift all; repeat 1").starts_with("There aren't enough days")
   expect pottery.load.pots.is_empty() and pottery.days_left == 10
+}
+
+test "the apprentice leaves your pots alone, and never walls off a shelf" (batches: List<Batch>) {
+  var pottery = Pottery(1)
+  _ = say(edit pottery, "make 4 cups; place 1 A2 2 B2 3 C2 4 D2")
+  mine = copy pottery.load.pots
+  for batch in batches {
+    _ = pottery.make(batch.form, batch.clay, batch.coating) catch _ { continue }
+  }
+
+  _ = say(edit pottery, "stack")
+  expect pottery.load.pots[..4] == mine
+  expect Shelf.all.all(shelf => draft.draws(pottery.load.pots, shelf))
+}
+
+test "the apprentice fits a season's work, and leaves on the rack what has no place" {
+  var pottery = Pottery(1)
+  _ = say(edit pottery, "make 6 jars; make cup; place 7 A1; fire 1; make 6 jars; make 4 cups")
+  _ = say(edit pottery, "stack")
+  expect pottery.rack.map(pot => pot.form) == List.filled(6, Form.jar)
+  expect pottery.load.pots.size == 10
 }

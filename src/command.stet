@@ -40,7 +40,7 @@ pub table Verb | usage: Str                      | purpose: Str {
   repeat       | "repeat 3"                      | "make and place the load of an earlier firing"
   guide        | "guide"                         | "read about forms, clays, coatings and fire"
   help         | "help"                          | "see this list"
-  quit         | "quit"                          | "stop playing"
+  quit         | "quit"                          | "stop playing (every move is saved)"
 }
 
 pub type Mistake = unknown_verb | misused(Verb)

@@ -1,4 +1,5 @@
 // The kiln's shelves, and the load of pots that stands on them.
+import json { Json }
 import ./pots { Number, Pot }
 
 // Headroom is in hands, like a pot's height.
@@ -70,11 +71,14 @@ pub type Misfit = too_tall(Placed) | overhangs(Placed) | collides(Placed, other:
 
 pub type Load { pub readonly pots: List<Placed> = [] }
   claim every placed in @pots { placed.is_within_edges() and placed.has_headroom() }
+  // allow(slow-guard): the kiln holds fewer than a hundred pots.
   claim every i, a in @pots {
     every j, b in @pots {
       i == j or (a.pot.number != b.pot.number and not a.overlaps(b))
     }
   }
+
+pub Load is Json
 
 pub fn Load.new() -> Load { Load {} }
 

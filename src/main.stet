@@ -4,18 +4,20 @@ import io
 import ./command
 import ./guide
 import ./play
-import ./pottery { Pottery }
+import ./save
 
 // Run a wood-fired pottery. Type help inside the game for its commands.
 data Options {
-  seed: u32?,  // get the same customers as another game with this seed
+  file: cli.File?,  // where the game is saved (pottery.json, unless you say)
+  seed: u32?,       // start a new game with the same customers as others of this seed
 }
 
-Options is cli.Cli
+Options is cli.Cli { file as "FILE" }
 
-fn run(options: Options) {
-  var pottery = Pottery(options.seed else u32(Random.below(1 << 32)))
-  Console.print(guide.welcome())
+fn run(path: Path, seed: u32) {
+  is_new = save.begin(path, seed)
+  pottery = save.load(path)
+  Console.print(if is_new { guide.welcome() } else { "Welcome back. Type help for commands.\n" })
   Console.print(play.status(pottery))
 
   var input = io.stdin()
@@ -30,14 +32,28 @@ fn run(options: Options) {
 
     Console.print(match parsed {
       :quit => return
-      :ask(query) => play.answer(pottery, query)
-      :act(action) => play.act(edit pottery, action) catch refused { "{refused.reason}\n" }
+      :ask(query) => play.answer(save.load(path), query)
+      :act(action) => {
+        save.update(
+          path,
+          (edit saved) => play.act(edit saved, action),
+        ) catch play.Refused(refused) {
+          "{refused.reason}\n"
+        }
+      }
     })
   }
 }
 
 fn main() -> u8 {
   options = cli.read<Options>("four-firings") catch e { return cli.report(e) }
-  run(options) catch e { return io.report(1, "four-firings: {e}") }
+  path: Path = options.file?.path() else "pottery.json"
+  run(path, options.seed else u32(Random.below(1 << 32))) catch e {
+    return match e {
+      io.Error(error) => io.report(1, "four-firings: {error}")
+      save.Unreadable(why) => io.report(1, "four-firings: {path} isn't a saved game: {why.reason}")
+    }
+  }
+
   0
 }

@@ -1,5 +1,5 @@
 // These tests run the real main on a simulated machine.
-import server/scenarios { run_command }
+import server/scenarios { check_all_or_nothing, read_file, run_command, start_command, write_file }
 
 fn with_game(scene: fn()) { scenarios.run(main, autostart: false, scene) }
 
@@ -25,5 +25,52 @@ test "nonsense is answered, and nothing is read after quit" with scenarios {
     printed = session(concat([[0xff, '\n'], "\nfire lots\nquit\nmake cup\n"]))
     expect printed.contains("That isn't a command") and printed.contains("like this: fire 10")
     expect not printed.contains("Made")
+  })
+}
+
+const a_season = "make 3 cups shino\nmake jar\nplace 1 H1 2 H2 4 K1 turned\nfire 10\n"
+
+test "a game goes on where it stopped, and another file is another game" with scenarios {
+  with_game(() => {
+    looks = "status\nkiln\nnotebook\nnotebook 1\n"
+    first = session("{a_season}make bowl\nplace 1 A2\n{looks}")
+    (_, some(seen_again)) = session(looks).cut_text("\n\nIt's") else panic("no status")
+    expect seen_again.contains("summer") and first.contains(seen_again.last_bytes(2000))
+    expect run_command("other.json").stdout.contains("It's spring of year 1")
+  })
+}
+
+test "a file that isn't a game is left alone" with scenarios {
+  with_game(() => {
+    _ = session(a_season)
+    saved = read_file("pottery.json") else panic("not saved")
+    other = each(
+      "",
+      "my diary",
+      saved.replace(`"column":2`, `"column":1`),
+      saved.replace(`"row":0`, `"row":4`),
+      saved.replace(`"price":`, `"price":9000000000000000`),
+    )
+    write_file("pottery.json", other)
+    ended = run_command("", input: "make cup\n")
+    expect ended.exit_code == 1 and ended.stderr.contains("isn't a saved game")
+    expect read_file("pottery.json") == other
+  })
+}
+
+test "whatever fails, a firing is saved whole or not at all" with scenarios {
+  with_game(() => {
+    _ = session("make 2 cups\nstack\n")
+    check_all_or_nothing("", input: "fire 10\n")
+  })
+}
+
+test "two windows on one file lose none of each other's work" with scenarios {
+  with_game(() => {
+    windows = [start_command(""), start_command("")]
+    for window in windows { window.type_text("make cup\n".repeat(5)) }
+    for window in windows { window.close_input() }
+    for window in windows { expect window.wait_for_exit(1m) == 0 }
+    expect session("").contains("cup: 1 2 3 4 5 6 7 8 9 10\n")
   })
 }

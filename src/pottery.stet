@@ -1,4 +1,5 @@
 // The state of a game, and each thing that the player can do to it.
+import json { Json }
 import ./draft
 import ./finish { Finish }
 import ./firing { Firing }
@@ -30,7 +31,30 @@ pub type Pottery {
   // Money only moves when the kiln is fired.
   claim every method except [fire] { @finances == old @finances }
 
+pub Pottery is Json { is_saved = true }
+
 pub fn Pottery.new(seed: u32) -> Pottery { Pottery { seed, load: Load() } }
+
+// Checks a saved game for what its types don't rule out, since the file may have been edited.
+pub fn Pottery.is_possible(self) -> Bool {
+  numbers = @rack.map(pot => pot.number) + @load.pots.map(placed => placed.pot.number)
+  Set.of(numbers).size == numbers.size
+    and is_modest(@finances.purse)
+    and @notebook.all(fired => is_possible_firing(fired))
+}
+
+fn is_possible_firing(fired: Firing) -> Bool {
+  var load = Load()
+  for sale in fired.sales {
+    if not (is_modest(sale.price) and 0 <= sale.demand_percent <= 100) { return false }
+    load.set(sale.piece.placed) catch _ { return false }
+  }
+
+  load.pots.size == fired.sales.size
+}
+
+// No game comes near this much money, and sums of such amounts can't overflow.
+fn is_modest(coins: Int) -> Bool { -(1 << 50) < coins < 1 << 50 }
 
 pub fn Pottery.find(self, number: Number) -> Pot? {
   @rack.first_where(pot => pot.number == number) else @load.find(number)?.pot

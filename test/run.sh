@@ -12,3 +12,12 @@ expect_text 'SNOW (pale)'
 
 "$PROGRAM" --help > out
 expect_text usage
+
+# The game was saved, and can be played for a century.
+for season in $(seq 400); do
+  printf 'make 40 cups shino\nstack\nfire 10\n'
+done > century
+printf 'notebook\nnotebook snow\nnotebook 401\n' >> century
+"$PROGRAM" < century > out
+expect_text 'Welcome back'
+expect_text 'Firing 401, spring of year 101'

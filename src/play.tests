@@ -58,7 +58,7 @@ test "no pot is lost or doubled, and the purse moves by what the unloading says"
     added = match action {
       :make(batch) => batch.count
       :scrap(scrapped) => -scrapped.size
-      :repeat(number) => was.notebook[number - 1].sales.size
+      :repeat(number) => missing(was.notebook[number - 1].load(), was.rack)
       :fire(_) => -was.load.pots.size
       else => 0
     }
@@ -71,6 +71,14 @@ test "no pot is lost or doubled, and the purse moves by what the unloading says"
       expect reply.contains(if gain < 0 { "loss of {-gain}." } else { "profit of {gain}." })
     }
   }
+}
+
+// How many of these pots have no match on the rack.
+fn missing(wanted: [Placed], rack: [Pot]) -> Int {
+  var shortfall = Map<Text, Int>()
+  for placed in wanted { shortfall.increment(prose.kind(placed.pot)) }
+  for pot in rack { shortfall.get_or_insert(prose.kind(pot), 0) -= 1 }
+  shortfall.values().sum(count => max(count, 0))
 }
 
 fn numbers(pottery: Pottery) -> List<Int> {
@@ -117,7 +125,7 @@ test "a repeat needs a firing, an empty kiln and the days" {
   expect say(edit pottery, "repeat 72057594037927938") == "The notebook has no such firing."
   expect say(edit pottery, "notebook 1") == "The notebook has no such firing.\n"
 
-  _ = say(edit pottery, "make 2 jars; place 1 K1 2 K3; fire 10; make 5 jars; place 1 K1")
+  _ = say(edit pottery, "make 2 jars; place 1 K1 2 K3; fire 10; make 5 jars slip; place 1 K1")
   expect say(edit pottery, "repeat 1").starts_with("Empty the kiln")
   expect say(edit pottery, "lift all; repeat 1").starts_with("There aren't enough days")
   expect pottery.load.pots.is_empty() and pottery.days_left == 10
@@ -142,4 +150,16 @@ test "the apprentice fits a season's work, and leaves on the rack what has no pl
   _ = say(edit pottery, "stack")
   expect pottery.rack.map(pot => pot.form) == List.filled(6, Form.jar)
   expect pottery.load.pots.size == 10
+}
+
+test "a repeat uses the rack first, so more than a season's work can be repeated" {
+  var pottery = Pottery(1)
+  for _ in 0..2 {
+    _ = say(edit pottery, "make 7 platters; make cup; place 8 A1; fire 10")
+    if pottery.notebook.size == 1 { _ = say(edit pottery, "make 4 bowls; stack; fire 10") }
+  }
+
+  expect pottery.notebook[1].load().sum(placed => placed.pot.form.days) > 40
+  expect say(edit pottery, "repeat 2").contains("fire 10")
+  expect pottery.rack.is_empty() and pottery.days_left == 28
 }

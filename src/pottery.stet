@@ -108,14 +108,16 @@ pub fn Pottery.lift(edit self, number: Number) -> Pot {
   pot
 }
 
-// Makes new pots like those of an earlier firing, and sets them where those stood. It returns the
-// wood that was burned then.
+// Loads the kiln as it was for an earlier firing, making whichever pots the rack doesn't have. It
+// returns the wood that was burned then.
 pub fn Pottery.repeat(edit self, index: Int) -> Wood {
   earlier = copy (@notebook.get(index) else fail Refusal.no_such_firing)
   if not @load.pots.is_empty() { fail Refusal.kiln_in_use }
 
   for placed in earlier.load() {
-    pot = @make(placed.pot.form, placed.pot.clay, placed.pot.coating)
+    Pot { form, clay, coating, .. } = placed.pot
+    ready = @rack.first_where(pot => pot == Pot { number: pot.number, form, clay, coating })
+    pot = if ready is some(racked) { racked } else { @make(form, clay, coating) }
     @place(pot.number, placed.corner, placed.is_turned)
   }
 

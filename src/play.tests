@@ -163,3 +163,23 @@ test "a repeat uses the rack first, so more than a season's work can be repeated
   expect say(edit pottery, "repeat 2").contains("fire 10")
   expect pottery.rack.is_empty() and pottery.days_left == 28
 }
+
+test "the first try, repeated, about pays the rent, but doesn't get rich" {
+  var pottery = Pottery(1)
+  _ = say(edit pottery, guide.welcome().lines().filter(line => line.starts_with("  ")).join(";"))
+  for _ in 0..3 { _ = say(edit pottery, "repeat 1; fire 10") }
+  expect year.rent < pottery.notebook.sum(fired => fired.profit()) < 2 * year.rent
+}
+
+test "a well planned load buys the pottery in its second year" {
+  var pottery = Pottery(1)
+  _ = say(
+    edit pottery,
+    "make 2 platters porcelain; make platter porcelain shino; make teapot porcelain;"
+      + "make platter porcelain tenmoku;"
+      + "make jar porcelain; make jar porcelain shino; make vase slip;"
+      + "place 1 C3 2 G2 3 H5 4 F1 5 B6 turned 6 M5 7 N3 8 O1; fire 12",
+  )
+  for _ in 0..7 { _ = say(edit pottery, "repeat 1; fire 12") }
+  expect pottery.finances.is_owner
+}

@@ -4,8 +4,8 @@ pub type Season = spring | summer | autumn | winter
 
 pub const firings_a_year = 4
 pub const starting_purse = 100
-pub const rent = 600
-pub const purchase_price = 4000
+pub const rent = 1000
+pub const purchase_price = 5000
 
 // `done` counts the firings before the one that's meant.
 pub fn date(done: Size) -> Text {
@@ -49,10 +49,10 @@ expect [0, 3, 4].map(done => date(done))
 
 test "each way that a year can end" {
   (was, reckoning, now) = each(
-    (Finances { purse: 599 }, Reckoning.evicted, Finances { purse: 100 }),
-    (Finances { purse: 600 }, Reckoning.paid_rent, Finances { purse: 0 }),
-    (Finances { purse: 4599 }, Reckoning.paid_rent, Finances { purse: 3999 }),
-    (Finances { purse: 4600 }, Reckoning.bought, Finances { purse: 0, is_owner: true }),
+    (Finances { purse: 999 }, Reckoning.evicted, Finances { purse: 100 }),
+    (Finances { purse: 1000 }, Reckoning.paid_rent, Finances { purse: 0 }),
+    (Finances { purse: 5999 }, Reckoning.paid_rent, Finances { purse: 4999 }),
+    (Finances { purse: 6000 }, Reckoning.bought, Finances { purse: 0, is_owner: true }),
     (Finances { purse: 0, is_owner: true }, Reckoning.kept, Finances { purse: 0, is_owner: true }),
     (Finances { purse: -1, is_owner: true }, Reckoning.evicted, Finances { purse: 100 }),
   )

@@ -73,6 +73,8 @@ fn lore() -> Text {
     "Wood is {wood_price} coins a stack. Ten stacks bring the front of the kiln to about 1250°C, and "
       + "a sheltered spot at the back to about 1100°C. The top shelf is a little hotter, and the "
       + "bottom one gets the most ash. Wood, clay and coatings are paid for when you unload.",
+    "Rows A to E are the top shelf, F to J the middle and K to O the bottom, with 1, 2 and 3 hands of "
+      + "headroom. Column 1 is next to the fire. Write turned after a square to swap a pot's rows and columns.",
     "Flame runs straight until a pot turns it aside. Gaps aim it, it can't slip between corners, and "
       + "an open shelf steals it from a crowded one. A small pot in front of a wide one can leave its "
       + "shadow in the ash, which buyers love.",

@@ -1,6 +1,6 @@
 // Carries out a command, and words the reply.
 import ./apprentice
-import ./command { Action, Batch, Mistake, Move, Query }
+import ./command { Action, Batch, Mistake, Move, Query, Verb }
 import ./drawing
 import ./finish { Finish }
 import ./firing { Unfit }
@@ -9,7 +9,7 @@ import ./guide
 import ./kiln { Misfit, Shelf }
 import ./market
 import ./notebook
-import ./pots { Pot, max_number }
+import ./pots { Clay, Coating, Form, Pot, max_number }
 import ./pottery { Pottery, Refusal }
 import ./prose
 import ./unloading
@@ -112,7 +112,7 @@ fn fire(edit pottery: Pottery, wood: Wood) -> Text {
 
 fn tell_reckoning(reckoning: Reckoning) -> Text {
   match reckoning {
-    :paid_rent => "You count out {year.rent} coins of rent, and the kiln is yours for another."
+    :paid_rent => "You count out {year.rent} coins of rent, and stay on for another."
     :bought => {
       "You pay the rent of {year.rent}, and then lay {year.purchase_price} more on the table. "
         + "THE POTTERY IS YOURS! Fire it for as long as you like, with no rent to pay."
@@ -188,7 +188,20 @@ fn list(heading: Str, pots: [Pot]) -> Text {
 pub fn explain_mistake(mistake: Mistake) -> Text {
   match mistake {
     :unknown_verb => "That isn't a command. Type help for the list."
-    :misused(verb) => "Write it like this: {verb.usage}\nThat will {verb.purpose}."
+    :misused(verb) => "Write it like this: {verb.usage}\nThat will {verb.purpose}.{choices(verb)}"
+  }
+}
+
+// The words that a command takes, each kind on a new line.
+fn choices(verb: Verb) -> Text {
+  forms = "\nForms: {Form.all.map(form => form.name).join(" ")}"
+  clays = "\nClays: {Clay.all.map(clay => clay.name).join(" ")}"
+  coatings = "\nCoatings: {Coating.all.map(coating => coating.name).join(" ")}"
+  match verb {
+    :make => forms + clays + coatings
+    :coat => coatings
+    :place => "\nSquares run from A1 to O8. A turned pot has its rows and columns swapped."
+    else => ""
   }
 }
 

@@ -183,3 +183,5 @@ test "a well planned load buys the pottery in its second year" {
   for _ in 0..7 { _ = say(edit pottery, "repeat 1; fire 12") }
   expect pottery.finances.is_owner
 }
+
+expect explain_mistake(:misused(:make)).contains("\nClays: earthenware stoneware porcelain\n")

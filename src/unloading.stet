@@ -1,4 +1,5 @@
 // Describes what comes out of the kiln.
+import ./draft
 import ./firing { Firing }
 import ./kiln { Placed, Square }
 import ./market { Piece, Ring, Sale }
@@ -6,7 +7,8 @@ import ./prose
 
 pub fn report(firing: Firing) -> Text {
   pots = firing.load()
-  firing.sales.map(sale => entry(sale, pots) + "\n").join("") + accounts(firing)
+  in_order = firing.sales.sorted_by(sale => sale.piece.placed.pot.number)
+  in_order.map(sale => entry(sale, pots) + "\n").join("") + accounts(firing)
 }
 
 fn entry(sale: Sale, pots: [Placed]) -> Text {
@@ -47,9 +49,15 @@ table ring_remark(ring: Ring) -> Str {
 pub fn conditions(piece: Piece, pots: [Placed]) -> Text {
   placed = piece.placed
   turned = if placed.is_turned { " turned" } else { "" }
-  shields = shields_of(placed, pots).map(shield => prose.label(shield.pot))
-  shelter = if shields.is_empty() { "open to the fire" } else { "behind {prose.series(shields)}" }
+  shelter = tell_shelter(placed, pots)
   "{piece.exposure.heat}°C, ash {piece.exposure.ash}, at {placed.corner.name()}{turned}, {shelter}."
+}
+
+fn tell_shelter(placed: Placed, pots: [Placed]) -> Text {
+  if not draft.draws(pots, placed.corner.shelf) { return "on a shelf that was walled off" }
+
+  shields = shields_of(placed, pots).map(shield => prose.label(shield.pot))
+  if shields.is_empty() { "with nothing in front" } else { "behind {prose.series(shields)}" }
 }
 
 // The nearest pot on the fire's side, in each of this pot's rows.

@@ -1,5 +1,5 @@
 import ./flame { Wood }
-import ./helpers { bare, load_of }
+import ./helpers { bare, cups, load_of }
 import ./orders
 
 test "each piece gets a description, its conditions and a price" {
@@ -14,7 +14,7 @@ test "each piece gets a description, its conditions and a price" {
   expect report(firing.fire(load, 10, [], [])) == """
      1  bare stoneware cup             ASHGLASS (glassy)         16 coins
         Melted ash has wrapped it in runs of bottle green.
-        1240°C, ash 54, at L1, open to the fire.
+        1240°C, ash 54, at L1, with nothing in front.
 
      2  bare stoneware jar             PLAIN (pale)              45 coins
         Quiet bare clay, the color of biscuit.
@@ -23,7 +23,7 @@ test "each piece gets a description, its conditions and a price" {
      3  bare stoneware cup             ASHGLASS (glassy)         16 coins
         Melted ash has wrapped it in runs of bottle green. Buyers have seen its
         like: 6% off.
-        1240°C, ash 54, at M1, open to the fire.
+        1240°C, ash 54, at M1, with nothing in front.
 
      4  bare stoneware bowl            SESAME (pale)             49 coins
         Golden specks of ash lie on it like scattered seeds. A neighbor has left
@@ -33,7 +33,7 @@ test "each piece gets a description, its conditions and a price" {
      5  bare stoneware cup             ASHGLASS (glassy)         15 coins
         Melted ash has wrapped it in runs of bottle green. Buyers have seen its
         like: 12% off.
-        1244°C, ash 34, at F1, open to the fire.
+        1244°C, ash 34, at F1, with nothing in front.
 
      6  bare stoneware cup             PLAIN (pale)               5 coins
         Quiet bare clay, the color of biscuit. Its ring is dull. Buyers have seen
@@ -56,4 +56,9 @@ test "the printed prices are the ones that are paid" (attempts: List<Placed>, wo
   })
 
   expect printed.size == load.pots.size and printed.sum() == fired.takings()
+}
+
+test "a piece that the flame never reached says why" {
+  fired = firing.fire(load_of(cups("A1 B1 C1 D1 E1")), 10, [], [])
+  expect report(fired).contains("ash 0, at A1, on a shelf that was walled off.")
 }

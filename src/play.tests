@@ -1,3 +1,5 @@
+import json
+import random
 import ./draft
 import ./helpers { load_of }
 import ./kiln { Placed }
@@ -185,3 +187,48 @@ test "a well planned load buys the pottery in its second year" {
 }
 
 expect explain_mistake(:misused(:make)).contains("\nClays: earthenware stoneware porcelain\n")
+
+// Generated actions seldom name a pot that exists, so this player picks from the ones that do.
+fn random_line(edit rng: random.Rng, pottery: Pottery) -> Text {
+  number = rng.choice(numbers(pottery)) else 1
+  square = "{kiln.row_letter(Shelf.all[rng.below(3)], rng.below(5))}{1 + rng.below(8)}"
+  coating = Coating.all[rng.below(Coating.all.size)].name
+  match rng.below(40) {
+    0..=9 => "make {Form.all[rng.below(Form.all.size)].name} {coating}"
+    10..=22 => "place {number} {square}"
+    23..=29 => "place {number} {square} turned"
+    30 | 31 => "coat {number} {coating}"
+    32 => "lift {number}"
+    33 => "scrap {number}"
+    34 => "stack"
+    35 => "repeat {1 + rng.below(3)}"
+    36 => "notebook {1 + rng.below(3)}"
+    37 => "status"
+    else => "fire {1 + rng.below(20)}"
+  }
+}
+
+test "a long game keeps its notebook and its pots apart, and can always be read back" {
+  var rng = random.new(each(0..4)), pottery = Pottery(1)
+  for _ in 0..400 {
+    was = copy pottery
+    reply = say(edit pottery, random_line(edit rng, was))
+    expect not reply.is_empty() and pottery.is_possible()
+    expect pottery.notebook[..was.notebook.size] == was.notebook
+
+    var covered = Set<(Shelf, Int, Int)>()
+    for placed in pottery.load.pots {
+      for row in placed.corner.row..placed.corner.row + placed.rows() {
+        for column in placed.corner.column..placed.corner.column + placed.columns() {
+          expect row < 5
+            and 1 <= column <= 8
+            and not covered.has((placed.corner.shelf, row, column))
+          covered.add((placed.corner.shelf, row, column))
+        }
+      }
+    }
+  }
+
+  expect pottery.notebook.size > 4
+  expect json.decode_saved<Pottery>(json.encode(pottery)) == pottery
+}

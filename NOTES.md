@@ -15,3 +15,19 @@ SPEC.md is a short brief. These are the readings that were chosen, and the owner
 5. Every pot that I fire comes out with a description and a price, and my purse changes by just those prices, less the costs that I'm shown.
 6. My notebook never loses a firing, and what it records is enough to get the same finishes again.
 7. A command that's refused changes nothing.
+
+## Other rules that a player would notice
+The game's `guide` gives the numbers for forms, clays, coatings and wood.
+
+- A season has 40 days at the wheel, and ends with its firing. Unused days are lost, and unfired pots stay on the rack. Scrapping a pot gives its days back, up to 40 in all.
+- Pots are numbered from 1 to 99, lowest free number first, so the workshop holds 99.
+- Nothing is paid for until it's fired, and the purse may go below zero during a year, so a player is never stuck.
+- After winter the rent is 1,000. A player with 5,000 left buys the pottery at once, and pays no more rent. One who ends the year in debt, owner or not, starts again as a tenant with 100, and keeps the notebook and the rack.
+- Flame doesn't pass over a short pot, between two corners or from one shelf to another. A walled-off shelf gets only the heat that soaks in, and no ash.
+- A piece's price is its form's value, scaled by its clay, its finish, its ring (85% within 35°C of maturing, 125% within 35°C of slumping) and a neighbor's shadow (130%). A shadow is uneven ash on the pot's face. It changes the description and the price, but not the finish.
+- Each piece of a finish takes 6% off the next, counting this firing and the last, down to 40% of the price. The best piece sells first.
+- Each season has two orders, which lapse when it ends. The best piece that matches gets the bonus. `--seed` picks the orders of a new game, and is ignored for a saved one.
+- A success is any piece that's neither ruined nor dry. The notebook keeps the failures too.
+- `stack` never moves a pot that's already placed, never walls off a shelf, and keeps pots from touching while it can.
+- `repeat` needs an empty kiln. It takes matching pots from the rack, and makes the rest.
+- The game prints no prompt. The end of input is the same as `quit`. If a move can't be saved, the game says so and exits with 1.

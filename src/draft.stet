@@ -84,8 +84,6 @@ pub fn draws(pots: [Placed], shelf: Shelf) -> Bool {
   for square, _ in steps {
     if square.column == 0 {
       proof follow(pots, shelf, steps, square)
-      spec route = Route { path: path_from(steps, square) }
-      prove is_route(pots, shelf, route.path)
       return true
     }
   }

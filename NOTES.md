@@ -3,6 +3,7 @@
 ## Open questions
 SPEC.md is a short brief. These are the readings that were chosen, and the owner may want others.
 
+- **Should every pot in front give shelter?** The brief says that each pot shelters its neighbors, but a pot also turns the flame aside, and that has to go somewhere. A dish at I5 covers one row of a platter at G6, and takes it from 1259°C and ash 23 to 1264°C and ash 26 at `fire 12`. On a crowded shelf, a pot that covers the whole face can do the same if there's a gap between them, or if it's wider. So rule 4 says just when shelter is sure. The flame was left as it is, since with another one, saved notebooks would no longer give their finishes (rule 6).
 - **Is there luck in a firing?** No. The same load and the same wood always give the same surfaces, or the notebook would be worth little. Only the customers vary.
 - **What is a load with no path to the chimney?** One in which all three shelves are walled off, and it can't be fired. If only some are, the player is warned and may fire: the flame goes through the others.
 - **Does the game end?** The brief gives no goal. There is a yearly rent that can close the pottery, and a price at which the player buys it.
@@ -11,7 +12,10 @@ SPEC.md is a short brief. These are the readings that were chosen, and the owner
 1. My pots fit their shelves, and no two of them overlap.
 2. If my load leaves no path to the chimney, I'm told so before any wood is spent. A load that has a path is never called choked.
 3. A pot's finish follows from its clay, its coating, and the heat and ash that reached it, and from nothing else.
-4. A pot shelters the one behind it from flame and ash.
+4. A pot shelters the one behind it from flame and ash, if that pot's whole face is covered. Its face is its side toward the fire, in every row that it stands in. Give or take a degree or a pinch of rounding:
+   - With just two pots on a shelf, the one behind is cooler and gets less ash than it would alone, at any distance.
+   - However crowded the kiln is, pots that stand right against my pot's whole face keep off at least a third of the ash that it would get with the shelf to itself.
+   - If they also stick out to neither side of it, setting them there never brings it more heat or ash.
 5. Every pot that I fire comes out with a description and a price, and my purse changes by just those prices, less the costs that I'm shown.
 6. My notebook never loses a firing, and what it records is enough to get the same finishes again.
 7. A command that's refused changes nothing.

@@ -59,7 +59,9 @@ earlier firing again.
 
 ## What's only tested
 
-- How much heat and ash reach each pot, including that a pot shelters the one behind it.
+- How much heat and ash reach each pot.
+- Shelter, as rule 4 of NOTES.md words it. Every pair of pots is tried in every position. On crowded
+  shelves, every form is tried in every position, but only among a sample of neighbors.
 - Which fine finish comes out, the exact prices, and that every order can be filled.
 - That a repeated firing gives the same finishes, and that no pot is lost on its way to the kiln.
 - Reading commands, and everything that's printed, including the warning about a choked load.

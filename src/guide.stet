@@ -78,6 +78,8 @@ fn lore() -> Text {
     "Flame runs straight until a pot turns it aside. Gaps aim it, it can't slip between corners, and "
       + "an open shelf steals it from a crowded one. A small pot in front of a wide one can leave its "
       + "shadow in the ash, which buyers love.",
+    "To shelter a pot, cover its whole face with pots that stand right against it and don't stick "
+      + "out past its sides. Any other pot in front usually helps, but may aim the flame at it instead.",
     "A pot is dusted by {dusted_ash} pinches of ash, and thick with it at {thick_ash}. Thick ash is only "
       + "a crust below {ash_melts}°C. Each pinch makes a glaze melt and run one degree sooner. Clay "
       + "rings best just short of slumping. Buyers tire of a finish, so vary your load.",

@@ -1,5 +1,7 @@
 // Short ways for tests to build pots and loads.
-import ./kiln { Load, Placed, Square }
+import random
+import ./draft
+import ./kiln { Load, Placed, Shelf, Square, last_column, row_count }
 import ./pots { Form, Number, Pot }
 
 pub fn square(name: Str) -> Square { Square.from_name(name) else panic("no square {name}") }
@@ -22,4 +24,19 @@ pub fn load_of(attempts: [Placed]) -> Load {
 // Bare cups on the named squares, such as "A1 B2".
 pub fn cups(names: Str) -> List<Placed> {
   load_of(names.words().map(name => bare(1, :cup, name))).pots
+}
+
+// These pots, followed by as many more as fit on the shelf in some random tries. It never walls the
+// shelf off, since a pot that gets no flame would pass most tests.
+pub fn crowd(edit rng: random.Rng, pots: [Placed], shelf: Shelf) -> List<Placed> {
+  var load = load_of(pots)
+  for _ in 0..1 + rng.below(40) {
+    form = if rng.below(2) == 0 { Form.cup } else { Form.all[rng.below(Form.all.size)] }
+    pot = Pot { number: load.pots.size + 1, form, clay: :stoneware, coating: :bare }
+    corner = Square { shelf, row: rng.below(row_count), column: 1 + rng.below(last_column) }
+    load.set(Placed { pot, corner, is_turned: rng.below(2) == 0 }) catch _ { continue }
+    if not draft.draws(load.pots, shelf) { load.remove(pot.number) }
+  }
+
+  load.pots
 }

@@ -28,7 +28,7 @@ test "each piece gets a description, its conditions and a price" {
      4  bare stoneware bowl            SESAME (pale)             49 coins
         Golden specks of ash lie on it like scattered seeds. A neighbor has left
         its shadow across the face.
-        1225°C, ash 20, at F3, behind cup 5.
+        1225°C, ash 20, at F3, partly behind cup 5.
 
      5  bare stoneware cup             ASHGLASS (glassy)         15 coins
         Melted ash has wrapped it in runs of bottle green. Buyers have seen its
@@ -61,4 +61,19 @@ test "the printed prices are the ones that are paid" (attempts: List<Placed>, wo
 test "a piece that the flame never reached says why" {
   fired = firing.fire(load_of(cups("A1 B1 C1 D1 E1")), 10, [], [])
   expect report(fired).contains("ash 0, at A1, on a shelf that was walled off.")
+}
+
+test "a pot is only said to be behind others if they cover its whole face" {
+  platter = bare(1, :platter, "G6")
+  dish = bare(2, :dish, "I5")
+  expect tell_shelter(platter, [platter, bare(2, :cup, "J5")]) == "with nothing in front"
+  expect tell_shelter(platter, [platter, dish]) == "partly behind dish 2"
+  expect tell_shelter(platter, [platter, dish, bare(3, :bowl, "G1")]) == "behind bowl 3 and dish 2"
+  expect tell_shelter(platter, [platter, dish, bare(3, :bowl, "H1")])
+    == "partly behind bowl 3 and dish 2"
+}
+
+test "a pot in front is named once, though another stands between its rows" {
+  pots = [bare(1, :platter, "G6"), bare(2, :platter, "G1"), bare(3, :cup, "H4")]
+  expect tell_shelter(pots[0], pots) == "behind platter 2 and cup 3"
 }

@@ -48,9 +48,10 @@ earlier firing again.
   accepts every pot that fits.
 - A load counts as choked exactly when no chain of clear squares leads from the firebox to the
   chimney. A firing is refused, with nothing spent, exactly when the load is choked or empty.
-- A firing yields one piece for each pot, and its finish is the one that the rules give for its
-  clay, its coating, and the heat and ash recorded for it. It's underfired or slumped exactly when
-  that heat is outside its clay's range.
+- A firing yields one piece for each pot. The heat and ash recorded for it are what the flame model
+  gives for that pot, in that load, with that wood. Its finish is the one that the rules give for
+  those, its clay and its coating. It's underfired or slumped exactly when that heat is outside its
+  clay's range.
 - A ruined piece fetches nothing, and any other fetches something. A firing changes the purse by
   those prices, less wood, clay and coatings, and by the settlement after every fourth firing. No
   other move changes the purse.

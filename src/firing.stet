@@ -27,10 +27,14 @@ pub fn Firing.wood_cost(self) -> Int { @wood * wood_price }
 pub fn Firing.materials(self) -> Int { @sales.sum(sale => sale.piece.placed.pot.cost()) }
 pub fn Firing.profit(self) -> Int { @takings() - @wood_cost() - @materials() }
 
-// The firing has a sale for each pot of the load, and each finish follows from what it records.
+// The firing has a sale for each pot of the load. It records what reached that pot, in that load,
+// with that wood, and the finish follows from that.
 pub spec fn is_record_of(firing: Firing, load: Load) -> Bool {
   firing.sales.size == load.pots.size and every i, sale in firing.sales {
-    sale.piece.placed == load.pots[i] and is_explained(sale.piece) and market.is_priced(sale)
+    sale.piece.placed == load.pots[i]
+      and sale.piece.exposure == Flow(load.pots).exposure(load.pots[i], firing.wood)
+      and is_explained(sale.piece)
+      and market.is_priced(sale)
   }
 }
 

@@ -16,6 +16,7 @@ SPEC.md is a short brief. These are the readings that were chosen, and the owner
    - With just two pots on a shelf, the one behind is cooler and gets less ash than it would alone, at any distance.
    - However crowded the kiln is, pots that stand right against my pot's whole face keep off at least a third of the ash that it would get with the shelf to itself.
    - If they also stick out to neither side of it, setting them there never brings it more heat or ash.
+   - If both of its sides are covered too, by pots or the side of the shelf, no flame or ash reaches it at all. It gets only the heat that soaks in.
 5. Every pot that I fire comes out with a description and a price, and my purse changes by just those prices, less the costs that I'm shown.
 6. My notebook never loses a firing, and what it records is enough to get the same finishes again.
 7. A command that's refused changes nothing.

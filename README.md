@@ -52,6 +52,8 @@ earlier firing again.
   gives for that pot, in that load, with that wood. Its finish is the one that the rules give for
   those, its clay and its coating. It's underfired or slumped exactly when that heat is outside its
   clay's range.
+- In any load, a pot whose face and sides are all against other pots, or the side of the shelf, gets
+  no ash, and only the heat that soaks in.
 - A ruined piece fetches nothing, and any other fetches something. A firing changes the purse by
   those prices, less wood, clay and coatings, and by the settlement after every fourth firing. No
   other move changes the purse.
@@ -61,8 +63,9 @@ earlier firing again.
 ## What's only tested
 
 - How much heat and ash reach each pot.
-- Shelter, as rule 4 of NOTES.md words it. Every pair of pots is tried in every position. On crowded
-  shelves, every form is tried in every position, but only among a sample of neighbors.
+- Shelter for a pot that isn't boxed in, as rule 4 of NOTES.md words it. Every pair of pots is tried
+  in every position. On crowded shelves, every form is tried in every position, but only among a
+  sample of neighbors.
 - Which fine finish comes out, the exact prices, and that every order can be filled.
 - That a repeated firing gives the same finishes, and that no pot is lost on its way to the kiln.
 - Reading commands, and everything that's printed, including the warning about a choked load.

@@ -122,11 +122,11 @@ spec fn reaches_chimney(pots: [Placed], shelf: Shelf, path: [Square]) -> Bool {
     and every i in 1..path.size { are_adjacent(path[i - 1], path[i]) }
 }
 
-spec fn is_clear(pots: [Placed], square: Square) -> Bool {
+pub spec fn is_clear(pots: [Placed], square: Square) -> Bool {
   every placed in pots { not placed.covers(square) }
 }
 
-spec fn are_adjacent(a: Square, b: Square) -> Bool {
+pub spec fn are_adjacent(a: Square, b: Square) -> Bool {
   a.shelf == b.shelf and (a.row - b.row).abs() + (a.column - b.column).abs() == 1
 }
 

@@ -47,6 +47,13 @@ pub fn fire(load: Load, wood: Wood, recent: [Finish], orders: [Order]) -> Firing
   proved require draft.has_route(load.pots)
   claim result.wood == wood and is_record_of(result, load)
 
+  // However the rest is loaded, a pot that's boxed in is fully sheltered.
+  claim every sale in result.sales {
+    if flame.is_boxed_in(load.pots, sale.piece.placed) {
+      flame.is_only_soaked(sale.piece.exposure, sale.piece.placed, wood)
+    }
+  }
+
   flow = Flow(load.pots)
   pieces = load.pots.map(placed => {
     exposure = flow.exposure(placed, wood)

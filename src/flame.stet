@@ -55,18 +55,27 @@ pub type Flow {
 }
 
 pub fn Flow.new(pots: [Placed]) -> Flow {
+  claim is_caught_in_the_open(result.caught, pots)
+
   var flow = Flow {}
   routes = Shelf.all.map(shelf => draft.steps_to_chimney(pots, shelf))
   total = routes.sum(steps => openness(steps))
   for shelf in Shelf.all {
+    invariant is_caught_in_the_open(flow.caught, pots)
+
     steps = routes[Int(shelf)]
+    prove every square, _ in steps { draft.is_clear(pots, square) }
     if openness(steps) == 0 { continue }
 
     entering =
       Stream { flame: full_stream, ash: full_stream }.share(openness(steps) * Shelf.all.size, total)
     var streams = Map<Square, Stream>()
     for row in 0..row_count { streams[Square { shelf, row, column: 0 }] = entering }
-    while not streams.is_empty() { streams = flow.advance(streams, steps) }
+    while not streams.is_empty() {
+      invariant is_caught_in_the_open(flow.caught, pots)
+
+      streams = flow.advance(streams, steps)
+    }
   }
 
   flow
@@ -88,19 +97,28 @@ fn Flow.advance(
   streams: Map<Square, Stream>,
   steps: Map<Square, Int>,
 ) -> Map<Square, Stream> {
+  claim is_caught_from(steps, old @caught, @caught)
+
   var moved = Map<Square, Stream>()
   for square, stream in streams {
+    invariant is_caught_from(steps, old @caught, @caught)
+
     @passed.get_or_insert(square, 0) += stream.flame
     distance = steps.get(square) else panic("flame only enters squares that lead to the chimney")
 
     var rest = stream, ways = List<(Square?, Int)>()
     if square.column == last_column { ways.push((none, pull(:ahead, true))) }
     for direction in Direction.all {
+      invariant is_caught_from(steps, old @caught, @caught)
+
       next = draft.step(square, direction) else continue
       if steps.get(next) is some(next_distance) {
         ways.push((next, pull(direction, next_distance < distance)))
       } else {
         taken = catch_by_pot(stream, direction)
+        prove steps.has(square)
+        prove taken == Stream {} or is_before_or_beside(square, next)
+        prove taken == Stream {} or is_fed_by(steps, next)
         @caught.get_or_insert(next, Stream {}).add(taken)
         rest = Stream { flame: rest.flame - taken.flame, ash: rest.ash - taken.ash }
       }
@@ -136,8 +154,16 @@ table shelf_ash_percent(shelf: Shelf) -> Int {
 pub fn soak(wood: Wood) -> Int { 20 + 1420 * wood / (wood + 3) }
 
 pub fn Flow.exposure(self, placed: Placed, wood: Wood) -> Exposure {
+  spec is_untouched = every square, stream in @caught {
+    if placed.covers(square) { stream == Stream {} }
+  }
+
+  claim if is_untouched { is_only_soaked(result, placed, wood) }
+
   var total = Stream {}, face = List.filled(placed.rows(), 0)
   for square, stream in @caught {
+    invariant if is_untouched { total == Stream {} }
+
     if not placed.covers(square) { continue }
     total.add(stream)
     if square.column == placed.corner.column { face[square.row - placed.corner.row] = stream.ash }
@@ -155,4 +181,50 @@ pub fn Flow.exposure(self, placed: Placed, wood: Wood) -> Exposure {
 
 fn pinches(ash: Int, shelf: Shelf, wood: Wood) -> Int {
   8 * ash * wood * shelf_ash_percent(shelf) / (100 * full_stream)
+}
+
+// The pot's face and sides are all against other pots, or the side of the shelf.
+pub spec fn is_boxed_in(pots: [Placed], placed: Placed) -> Bool {
+  every square: Square {
+    if placed.covers(square) { not is_in_the_open(pots, square) }
+  }
+}
+
+// No flame or ash reached the pot, but only the heat that soaks in where it stands.
+pub spec fn is_only_soaked(exposure: Exposure, placed: Placed, wood: Wood) -> Bool {
+  exposure.ash == 0
+    and exposure.heat == soak(wood) + shelf_heat(placed.corner.shelf) - 6 * placed.corner.column
+}
+
+spec fn is_in_the_open(pots: [Placed], square: Square) -> Bool {
+  any from: Square {
+    is_before_or_beside(from, square) and draft.is_clear(pots, from)
+  }
+}
+
+spec fn is_before_or_beside(from: Square, square: Square) -> Bool {
+  draft.are_adjacent(from, square) and from.column <= square.column
+}
+
+spec fn is_caught_in_the_open(caught: Map<Square, Stream>, pots: [Placed]) -> Bool {
+  every square, stream in caught { stream == Stream {} or is_in_the_open(pots, square) }
+}
+
+// Whatever has been caught since `was` came from a square in `steps`, and not from behind.
+spec fn is_caught_from(
+  steps: Map<Square, Int>,
+  was: Map<Square, Stream>,
+  now: Map<Square, Stream>,
+) -> Bool {
+  every square: Square {
+    is_fed_by(steps, square) or caught_at(now, square) == caught_at(was, square)
+  }
+}
+
+spec fn is_fed_by(steps: Map<Square, Int>, square: Square) -> Bool {
+  any from: Square { steps.has(from) and is_before_or_beside(from, square) }
+}
+
+spec fn caught_at(caught: Map<Square, Stream>, square: Square) -> Stream {
+  caught.get(square) else Stream {}
 }

@@ -123,3 +123,9 @@ test "on a crowded shelf, a wider pot in front can send the flame along a pot's 
   expect exposure(cup, others) == Exposure { heat: 1205, ash: 1 }
   expect exposure(cup, others + [bare(5, :platter, "K5")]) == Exposure { heat: 1213, ash: 0 }
 }
+
+test "a pot that's boxed in gets only the heat that soaks in, though its back is open" {
+  expect exposure(bare(1, :cup, "H3"), cups("H2 G3 I3"), 10) == Exposure { heat: 1094, ash: 0 }
+  expect exposure(bare(1, :cup, "F3"), cups("F2 G3"), 10) == Exposure { heat: 1094, ash: 0 }
+  expect exposure(bare(1, :cup, "H3"), cups("H2 G3"), 10).heat > 1094
+}

@@ -54,6 +54,8 @@ earlier firing again.
   clay's range.
 - In any load, a pot whose face and sides are all against other pots, or the side of the shelf, gets
   no ash, and only the heat that soaks in.
+- Each price is exactly the one that NOTES.md gives, from the piece's worth, the demand left by this
+  firing and the last, and the season's orders.
 - A ruined piece fetches nothing, and any other fetches something. A firing changes the purse by
   those prices, less wood, clay and coatings, and by the settlement after every fourth firing. No
   other move changes the purse.
@@ -66,7 +68,7 @@ earlier firing again.
 - Shelter for a pot that isn't boxed in, as rule 4 of NOTES.md words it. Every pair of pots is tried
   in every position. On crowded shelves, every form is tried in every position, but only among a
   sample of neighbors.
-- Which fine finish comes out, the exact prices, and that every order can be filled.
+- Which fine finish comes out, and that every order can be filled.
 - That a repeated firing gives the same finishes, and that no pot is lost on its way to the kiln.
 - Reading commands, and everything that's printed, including the warning about a choked load.
 - Saving: through crashes and disk faults, and with two windows on one file. The file is checked

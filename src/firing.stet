@@ -46,6 +46,7 @@ spec fn is_explained(piece: Piece) -> Bool {
 pub fn fire(load: Load, wood: Wood, recent: [Finish], orders: [Order]) -> Firing {
   proved require draft.has_route(load.pots)
   claim result.wood == wood and is_record_of(result, load)
+  claim market.are_sold_by_the_rules(result.sales, recent, orders)
 
   // However the rest is loaded, a pot that's boxed in is fully sheltered.
   claim every sale in result.sales {

@@ -3,7 +3,7 @@ import ./finish { Finish }
 import ./flame { Exposure }
 import ./kiln { Placed }
 import ./orders { Order }
-import ./pots { Clay }
+import ./pots { Clay, Pot }
 
 // A fired pot, with where it stood and what reached it.
 pub data Piece { placed: Placed, exposure: Exposure, finish: Finish }
@@ -31,6 +31,7 @@ pub const shadow_percent = 130
 // Its price if it were the only one of its finish.
 pub fn Piece.worth(self) -> Int {
   claim result >= 0 and (result == 0) == (@finish.surface == :ruined)
+  claim result == full_price(self)
 
   pot = @placed.pot
   var worth = pot.form.value * pot.clay.value_percent * @finish.value_percent
@@ -46,6 +47,7 @@ pub fn demand_percent(seen: Size) -> Int { max(100 - 6 * seen, 40) }
 pub fn sell(pieces: [Piece], recent: [Finish], orders: [Order]) -> List<Sale> {
   claim result.size == pieces.size
   claim every i, sale in result { sale.piece == pieces[i] and is_priced(sale) }
+  claim are_sold_by_the_rules(result, recent, orders)
 
   var sales = List<Sale>()
   for piece in pieces {
@@ -57,6 +59,8 @@ pub fn sell(pieces: [Piece], recent: [Finish], orders: [Order]) -> List<Sale> {
     sales.push(Sale { piece, price, demand_percent: demand, order })
   }
 
+  prove sales.map(sale => sale.piece) == pieces
+  prove every sale in sales { is_sold_by_the_rules(sale, pieces, recent, orders) }
   sales
 }
 
@@ -77,4 +81,54 @@ fn sells_before(a: Piece, b: Piece) -> Bool {
 // A ruined piece fetches nothing, and any other fetches something.
 pub spec fn is_priced(sale: Sale) -> Bool {
   sale.price >= 0 and (sale.price == 0) == (sale.piece.finish.surface == :ruined)
+}
+
+// The rules for prices, as NOTES.md gives them. They repeat the code's numbers on purpose, so that
+// one slip can't change both.
+
+pub spec fn are_sold_by_the_rules(sales: [Sale], recent: [Finish], orders: [Order]) -> Bool {
+  pieces = sales.map(sale => sale.piece)
+  every sale in sales { is_sold_by_the_rules(sale, pieces, recent, orders) }
+}
+
+spec fn is_sold_by_the_rules(
+  sale: Sale,
+  pieces: [Piece],
+  recent: [Finish],
+  orders: [Order],
+) -> Bool {
+  piece = sale.piece
+  bonus = if sale.order is none { 0 } else { 40 + piece.placed.pot.form.value }
+  sale.demand_percent == max(100 - 6 * seen_before(piece, pieces, recent), 40)
+    and sale.order == orders.first_where(order => is_best_match(piece, order, pieces))
+    and sale.price == (full_price(piece) * sale.demand_percent).ceil_div(100) + bonus
+}
+
+spec fn full_price(piece: Piece) -> Int {
+  Pot { form, clay, .. } = piece.placed.pot
+  heat = piece.exposure.heat
+  ring = if clay.slumps - heat < 35 { 125 } else if heat - clay.matures < 35 { 85 } else { 100 }
+  shadow = if piece.exposure.has_shadow and piece.finish != :dry { 130 } else { 100 }
+  (form.value * clay.value_percent * piece.finish.value_percent * ring * shadow).ceil_div(
+    100 * 100 * 100 * 100
+  )
+}
+
+spec fn seen_before(piece: Piece, pieces: [Piece], recent: [Finish]) -> Int {
+  recent.count(finish => finish == piece.finish)
+    + pieces.count(other => other.finish == piece.finish and is_better(other, piece))
+}
+
+spec fn is_better(a: Piece, b: Piece) -> Bool {
+  full_price(a) > full_price(b)
+    or (full_price(a) == full_price(b) and a.placed.pot.number < b.placed.pot.number)
+}
+
+spec fn is_match(piece: Piece, order: Order) -> Bool {
+  piece.finish == order.finish and piece.placed.pot.form == order.form and order.finish.is_success()
+}
+
+spec fn is_best_match(piece: Piece, order: Order, pieces: [Piece]) -> Bool {
+  is_match(piece, order)
+    and every other in pieces { not (is_match(other, order) and is_better(other, piece)) }
 }

@@ -5,6 +5,7 @@ import ./finish { Finish }
 import ./firing { Firing }
 import ./flame { Wood }
 import ./kiln { Load, Placed, Square }
+import ./market
 import ./orders { Order }
 import ./pots { Clay, Coating, Form, Number, Pot, max_number }
 import ./year { Finances, Reckoning }
@@ -128,6 +129,12 @@ pub fn Pottery.orders(self) -> List<Order> { orders.for_season(@seed, @notebook.
 
 // The finish of each piece in the last firing, which buyers still remember.
 pub fn Pottery.recent_finishes(self) -> List<Finish> {
+  claim if @notebook.is_empty() {
+    result.is_empty()
+  } else {
+    result == @notebook[@notebook.size - 1].sales.map(sale => sale.piece.finish)
+  }
+
   last = @notebook.last() else return []
   last.sales.map(sale => sale.piece.finish)
 }
@@ -145,6 +152,15 @@ pub fn Pottery.fire(edit self, wood: Wood) -> Unloaded {
       and @notebook == old @notebook + [result.firing]
       and @load.pots.is_empty()
       and @rack == old @rack
+  }
+
+  // Buyers remember the firing before, and the orders are those of the season that's ending.
+  claim if succeeds {
+    market.are_sold_by_the_rules(
+      result.firing.sales,
+      (old self).recent_finishes(),
+      (old self).orders(),
+    )
   }
 
   claim if succeeds { (result.reckoning is not none) == (@notebook.size % 4 == 0) }

@@ -65,3 +65,13 @@ test "the numbers run out if pots are hoarded" {
   for _ in 0..21 { _ = pottery.make(:cup, :stoneware, :bare) }
   expect pottery.make(:cup, :stoneware, :bare) fails Refusal.no_room
 }
+
+test "buyers remember the last firing, and forget the one before it" {
+  var pottery = Pottery(1), demands = List<Int>()
+  for names in ["H1", "H1", "H8", "H1"] {
+    pottery.load_cups(names)
+    demands.push(pottery.fire(10).firing.sales[0].demand_percent)
+  }
+
+  expect demands == [100, 94, 100, 100]
+}

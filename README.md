@@ -55,7 +55,10 @@ earlier firing again.
 - In any load, a pot whose face and sides are all against other pots, or the side of the shelf, gets
   no ash, and only the heat that soaks in.
 - Each price is exactly the one that NOTES.md gives, from the piece's worth, the demand left by this
-  firing and the last, and the season's orders.
+  firing and the last, and the season's orders. Before any bonus, a piece fetches from 40% to 100% of
+  its worth, and a better piece of a finish never has more taken off than a worse one.
+- A season has two orders, for different fine finishes. If any piece matches one, its bonus is paid,
+  for just one pot, which is the best that matches.
 - A ruined piece fetches nothing, and any other fetches something. A firing changes the purse by
   those prices, less wood, clay and coatings, and by the settlement after every fourth firing. No
   other move changes the purse.

@@ -105,6 +105,8 @@ spec fn is_sold_by_the_rules(
 }
 
 spec fn full_price(piece: Piece) -> Int {
+  opaque
+
   Pot { form, clay, .. } = piece.placed.pot
   heat = piece.exposure.heat
   ring = if clay.slumps - heat < 35 { 125 } else if heat - clay.matures < 35 { 85 } else { 100 }
@@ -131,4 +133,80 @@ spec fn is_match(piece: Piece, order: Order) -> Bool {
 spec fn is_best_match(piece: Piece, order: Order, pieces: [Piece]) -> Bool {
   is_match(piece, order)
     and every other in pieces { not (is_match(other, order) and is_better(other, piece)) }
+}
+
+// What would cheat the potter or a buyer. These hold of any firing that's sold by the rules.
+
+pub proof fn price_stays_near_worth(sales: [Sale], recent: [Finish], orders: [Order]) {
+  require are_sold_by_the_rules(sales, recent, orders)
+  claim every sale in sales {
+    paid = sale.price - (sale.order?.bonus() else 0)
+    paid <= sale.piece.worth() and 100 * paid >= 40 * sale.piece.worth()
+  }
+}
+
+pub proof fn best_piece_sells_first(
+  sales: [Sale],
+  recent: [Finish],
+  orders: [Order],
+  better: Sale,
+  worse: Sale,
+) {
+  require are_sold_by_the_rules(sales, recent, orders), sales.has(better), sales.has(worse)
+  require better.piece.finish == worse.piece.finish, better.piece.worth() > worse.piece.worth()
+  claim better.demand_percent >= worse.demand_percent
+  claim better.demand_percent > worse.demand_percent or worse.demand_percent == 40
+
+  fewer_seen_before(better.piece, worse.piece, sales.map(sale => sale.piece), recent)
+}
+
+pub proof fn order_is_paid_once(
+  sales: [Sale],
+  recent: [Finish],
+  orders: [Order],
+  a: Sale,
+  b: Sale,
+) {
+  require are_sold_by_the_rules(sales, recent, orders), sales.has(a), sales.has(b)
+  claim if a.order is some(order) { orders.has(order) and is_match(a.piece, order) }
+  claim if a.order is not none and a.order == b.order {
+    a.piece.placed.pot.number == b.piece.placed.pot.number
+  }
+}
+
+pub proof fn no_order_is_missed(sales: [Sale], recent: [Finish], orders: [Order], order: Order) {
+  require are_sold_by_the_rules(sales, recent, orders), orders.has(order)
+  require every other in orders { other == order or other.finish != order.finish }
+  require any sale in sales { is_match(sale.piece, order) }
+  claim any sale in sales { sale.order == order }
+
+  pieces = sales.map(sale => sale.piece)
+  best = best_match_at(pieces, order)
+  prove is_best_match(sales[best].piece, order, pieces)
+  prove sales[best].order == order
+}
+
+proof fn fewer_seen_before(a: Piece, b: Piece, pieces: [Piece], recent: [Finish]) {
+  require a.finish == b.finish, is_better(a, b)
+  claim seen_before(a, pieces, recent) + Int(pieces.has(a)) <= seen_before(b, pieces, recent)
+
+  if not pieces.is_empty() { fewer_seen_before(a, b, pieces[..pieces.size - 1], recent) }
+}
+
+// Where the best match for an order is, or -1 if there's none.
+spec fn best_match_at(pieces: [Piece], order: Order) -> Int {
+  claim -1 <= result < pieces.size
+  claim if result < 0 {
+    every piece in pieces { not is_match(piece, order) }
+  } else {
+    is_best_match(pieces[result], order, pieces)
+  }
+
+  last = pieces.last() else return -1
+  best = best_match_at(pieces[..pieces.size - 1], order)
+  if is_match(last, order) and (best < 0 or is_better(last, pieces[best])) {
+    pieces.size - 1
+  } else {
+    best
+  }
 }

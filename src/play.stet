@@ -1,6 +1,7 @@
 // Carries out a command, and words the reply.
 import ./apprentice
 import ./command { Action, Batch, Mistake, Move, Query, Verb }
+import ./draft
 import ./drawing
 import ./finish { Finish }
 import ./firing { Unfit }
@@ -10,7 +11,7 @@ import ./kiln { Misfit, Shelf }
 import ./market
 import ./notebook
 import ./pots { Clay, Coating, Form, Pot, max_number }
-import ./pottery { Pottery, Refusal }
+import ./pottery { Pottery, Refusal, is_fired, keeps_books }
 import ./prose
 import ./unloading
 import ./year { Reckoning }
@@ -21,6 +22,12 @@ pub data Refused { reason: Text }
 // An action on several pots is done for all of them or for none.
 pub fn act(edit pottery: Pottery, action: Action) -> Text {
   claim if fails { identical(pottery, old pottery) }
+  claim if action is not :fire(_) { keeps_books(old pottery, pottery) }
+  claim if action is :fire(_) {
+    succeeds == (draft.has_route(old pottery.load.pots) and not (old pottery.load.pots).is_empty())
+  }
+
+  claim if succeeds and action is :fire(wood) { is_fired(old pottery, pottery, wood) }
 
   var trial = copy pottery
   reply = attempt(edit trial, action) catch e {

@@ -154,14 +154,7 @@ pub fn Pottery.fire(edit self, wood: Wood) -> Unloaded {
       and @rack == old @rack
   }
 
-  // Buyers remember the firing before, and the orders are those of the season that's ending.
-  claim if succeeds {
-    market.are_sold_by_the_rules(
-      result.firing.sales,
-      (old self).recent_finishes(),
-      (old self).orders(),
-    )
-  }
+  claim if succeeds { is_fired(old self, self, wood) }
 
   claim if succeeds { (result.reckoning is not none) == (@notebook.size % 4 == 0) }
   claim if succeeds {
@@ -187,4 +180,30 @@ pub fn Pottery.fire(edit self, wood: Wood) -> Unloaded {
 
   is_year_over = @notebook.size % year.firings_a_year == 0
   Unloaded { firing: fired, reckoning: if is_year_over { @finances.reckon() } else { none } }
+}
+
+// The two things that a move can do to the purse and the notebook.
+
+pub spec fn keeps_books(was: Pottery, now: Pottery) -> Bool {
+  now.finances == was.finances and now.notebook == was.notebook
+}
+
+// The notebook has gained a true record of the load, and the purse what that record says. Buyers
+// remember the firing before, and the orders are those of the season that has ended.
+pub spec fn is_fired(was: Pottery, now: Pottery, wood: Wood) -> Bool {
+  fired = now.notebook.last() else return false
+  earned = was.finances.purse
+    + fired.sales.sum(sale => sale.price)
+    - fired.sales.sum(sale => sale.piece.placed.pot.cost())
+    - wood * firing.wood_price
+  now.notebook == was.notebook + [fired]
+    and draft.has_route(was.load.pots)
+    and fired.wood == wood
+    and firing.is_record_of(fired, was.load)
+    and market.are_sold_by_the_rules(fired.sales, was.recent_finishes(), was.orders())
+    and if now.notebook.size % 4 == 0 {
+      year.is_settled(earned, was.finances.is_owner, now.finances)
+    } else {
+      now.finances.purse == earned and now.finances.is_owner == was.finances.is_owner
+    }
 }

@@ -44,6 +44,16 @@ pub fn Finances.reckon(edit self) -> Reckoning {
   :bought
 }
 
+// Whether `now` is what's left to a potter who ended the year with this purse.
+pub spec fn is_settled(purse: Int, was_owner: Bool, now: Finances) -> Bool {
+  left = if was_owner { purse } else { purse - rent }
+  if left < 0 { return now.purse == starting_purse and not now.is_owner }
+
+  buys = not was_owner and left >= purchase_price
+  now.is_owner == (was_owner or buys)
+    and now.purse == if buys { left - purchase_price } else { left }
+}
+
 expect [0, 3, 4].map(done => date(done))
   == ["spring of year 1", "winter of year 1", "spring of year 2"]
 

@@ -64,6 +64,8 @@ earlier firing again.
   other move changes the purse.
 - Each firing is added to the notebook, and no move alters an earlier entry.
 - A move that's refused leaves the pottery as it was.
+- The rules for the purse and the notebook hold of every move, and between the game that the program
+  decodes from the file and the one that it encodes to save, whichever command saves it.
 
 ## What's only tested
 
@@ -74,5 +76,5 @@ earlier firing again.
 - Which fine finish comes out, and that every order can be filled.
 - That a repeated firing gives the same finishes, and that no pot is lost on its way to the kiln.
 - Reading commands, and everything that's printed, including the warning about a choked load.
-- Saving: through crashes and disk faults, and with two windows on one file. The file is checked
+- Starting a game, and reading and writing its file: through crashes and disk faults, and with two windows on one file. The file is checked
   each time it's read, and one that isn't a game is reported (exit code 1) and left alone.

@@ -4,7 +4,18 @@ import io
 import ./command
 import ./guide
 import ./play
+import ./pottery { is_one_move_on }
 import ./save
+
+// Once a game has begun, whichever command saves it, the purse and the notebook are those that were
+// last read from the file, or those after one firing.
+claim before save.encode(now) {
+  if save.begin returned _ {
+    last save.decode(_) returned was and is_one_move_on(was, now)
+  }
+}
+
+claim never uses files except [files.read, save.begin, save.update]
 
 // Run a wood-fired pottery. Type help inside the game for its commands.
 data Options {

@@ -207,3 +207,7 @@ pub spec fn is_fired(was: Pottery, now: Pottery, wood: Wood) -> Bool {
       now.finances.purse == earned and now.finances.is_owner == was.finances.is_owner
     }
 }
+
+pub spec fn is_one_move_on(was: Pottery, now: Pottery) -> Bool {
+  keeps_books(was, now) or (now.notebook.last() is some(fired) and is_fired(was, now, fired.wood))
+}

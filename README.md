@@ -63,6 +63,8 @@ earlier firing again.
   those prices, less wood, clay and coatings, and by the settlement after every fourth firing. No
   other move changes the purse.
 - Each firing is added to the notebook, and no move alters an earlier entry.
+- `repeat` sets the same forms, clays and coatings in the same places as the firing that it names.
+  No two unfired pots share a number.
 - A move that's refused leaves the pottery as it was.
 - The rules for the purse and the notebook hold of every move, and between the game that the program
   decodes from the file and the one that it encodes to save, whichever command saves it.

@@ -42,13 +42,14 @@ test "a game goes on where it stopped, and another file is another game" with sc
 
 test "a file that isn't a game is left alone" with scenarios {
   with_game(() => {
-    _ = session(a_season)
+    _ = session("{a_season}make cup\n")
     saved = read_file("pottery.json") else panic("not saved")
     other = each(
       "",
       "my diary",
       saved.replace(`"column":2`, `"column":1`),
       saved.replace(`"row":0`, `"row":4`),
+      saved.replace(`"number":3`, `"number":1`),
       saved.replace(`"price":`, `"price":9000000000000000`),
     )
     write_file("pottery.json", other)

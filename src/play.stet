@@ -11,7 +11,7 @@ import ./kiln { Misfit, Shelf }
 import ./market
 import ./notebook
 import ./pots { Clay, Coating, Form, Pot, max_number }
-import ./pottery { Pottery, Refusal, is_fired, keeps_books }
+import ./pottery { Pottery, Refusal, is_fired, is_same_load, keeps_books }
 import ./prose
 import ./unloading
 import ./year { Reckoning }
@@ -28,6 +28,10 @@ pub fn act(edit pottery: Pottery, action: Action) -> Text {
   }
 
   claim if succeeds and action is :fire(wood) { is_fired(old pottery, pottery, wood) }
+  claim if succeeds and action is :repeat(number) {
+    pottery.notebook.get(number - 1) is some(fired)
+      and is_same_load(pottery.load.pots, fired.load())
+  }
 
   var trial = copy pottery
   reply = attempt(edit trial, action) catch e {

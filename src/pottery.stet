@@ -25,6 +25,12 @@ pub type Pottery {
   pub readonly load: Load,
   pub readonly notebook: List<Firing> = [],
 }
+  // A number names just one pot.
+  // allow(slow-guard): the workshop holds fewer than a hundred pots.
+  claim every i, a in @rack {
+    (every j, b in @rack { i == j or a.number != b.number })
+      and every placed in @load.pots { placed.pot.number != a.number }
+  }
   // The notebook only grows.
   claim every method {
     @notebook.size >= (old @notebook).size and @notebook[..(old @notebook).size] == old @notebook
@@ -38,10 +44,7 @@ pub fn Pottery.new(seed: u32) -> Pottery { Pottery { seed, load: Load() } }
 
 // Checks a saved game for what its types don't rule out, since the file may have been edited.
 pub fn Pottery.is_possible(self) -> Bool {
-  numbers = @rack.map(pot => pot.number) + @load.pots.map(placed => placed.pot.number)
-  Set.of(numbers).size == numbers.size
-    and is_modest(@finances.purse)
-    and @notebook.all(fired => is_possible_firing(fired))
+  is_modest(@finances.purse) and @notebook.all(fired => is_possible_firing(fired))
 }
 
 fn is_possible_firing(fired: Firing) -> Bool {
@@ -112,10 +115,19 @@ pub fn Pottery.lift(edit self, number: Number) -> Pot {
 // Loads the kiln as it was for an earlier firing, making whichever pots the rack doesn't have. It
 // returns the wood that was burned then.
 pub fn Pottery.repeat(edit self, index: Int) -> Wood {
+  claim if succeeds {
+    @notebook.get(index) is some(fired)
+      and result == fired.wood
+      and is_same_load(@load.pots, fired.load())
+  }
+
   earlier = copy (@notebook.get(index) else fail Refusal.no_such_firing)
   if not @load.pots.is_empty() { fail Refusal.kiln_in_use }
 
-  for placed in earlier.load() {
+  wanted = earlier.load()
+  for at, placed in wanted {
+    invariant is_same_load(@load.pots, wanted[..at])
+
     Pot { form, clay, coating, .. } = placed.pot
     ready = @rack.first_where(pot => pot == Pot { number: pot.number, form, clay, coating })
     pot = if ready is some(racked) { racked } else { @make(form, clay, coating) }
@@ -123,6 +135,13 @@ pub fn Pottery.repeat(edit self, index: Int) -> Wood {
   }
 
   earlier.wood
+}
+
+// The same pots in the same places, though they may be numbered differently.
+pub spec fn is_same_load(a: [Placed], b: [Placed]) -> Bool {
+  a.size == b.size and every i, placed in a {
+    placed == Placed { ..b[i], pot: Pot { ..b[i].pot, number: placed.pot.number } }
+  }
 }
 
 pub fn Pottery.orders(self) -> List<Order> { orders.for_season(@seed, @notebook.size) }

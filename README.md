@@ -76,7 +76,8 @@ earlier firing again.
   in every position. On crowded shelves, every form is tried in every position, but only among a
   sample of neighbors.
 - Which fine finish comes out, and that every order can be filled.
-- That a repeated firing gives the same finishes, and that no pot is lost on its way to the kiln.
+- That a repeated firing gives the same finishes, even from a notebook that the first version saved.
+- That no pot is lost on its way to the kiln.
 - Reading commands, and everything that's printed, including the warning about a choked load.
 - Starting a game, and reading and writing its file: through crashes and disk faults, and with two windows on one file. The file is checked
   each time it's read, and one that isn't a game is reported (exit code 1) and left alone.

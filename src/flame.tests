@@ -1,6 +1,7 @@
-import ./helpers { bare, cups, load_of, square }
+import random
+import ./helpers { bare, crowd, cups, load_of, square }
 import ./kiln { Load }
-import ./pots { Form }
+import ./pots { Clay, Coating, Form, Pot }
 
 // What reaches the first of these pots.
 fn first_exposure(pots: [Placed], wood: Wood = 10) -> Exposure {
@@ -101,5 +102,25 @@ test "more wood means more heat, and no less ash" (attempts: List<Placed>) {
       more = flow.exposure(placed, wood + 1)
       expect less.heat < more.heat and less.ash <= more.ash
     }
+  }
+}
+
+test "in a crowded kiln, no pot's number, clay or coating changes what reaches it" (
+  seed: u32,
+  clay: Clay,
+  coating: Coating,
+  wood: Wood,
+) {
+  var rng = random.new(seed), pots = List<Placed>()
+  for shelf in Shelf.all { pots = crowd(edit rng, pots, shelf) }
+  others = pots.map(placed => Placed {
+    ..placed,
+    pot: Pot { ..placed.pot, number: 100 - placed.pot.number, clay, coating },
+  })
+
+  flow = Flow(pots)
+  other_flow = Flow(others)
+  for i, placed in pots {
+    expect flow.exposure(placed, wood) == other_flow.exposure(others[i], wood)
   }
 }

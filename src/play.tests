@@ -232,3 +232,16 @@ test "a long game keeps its notebook and its pots apart, and can always be read 
   expect pottery.notebook.size > 4
   expect json.decode_saved<Pottery>(json.encode(pottery)) == pottery
 }
+
+// One firing with every form, clay and coating, as the game's first version saved it.
+const old_game: [u8] = embed "golden/first_version.json"
+
+// Retuning the flame or the finishes fails this, since it would spoil players' notebooks.
+test "a notebook that the first version saved still gives its finishes" {
+  var pottery = json.decode_saved<Pottery>(old_game)
+  expect pottery.is_possible()
+
+  _ = say(edit pottery, "repeat 1; fire 12")
+  pieces = pottery.notebook.map(fired => fired.sales.map(sale => sale.piece))
+  expect pieces[0].size == 15 and pieces[1] == pieces[0]
+}

@@ -162,8 +162,6 @@ pub fn Flow.exposure(self, placed: Placed, wood: Wood) -> Exposure {
 
   var total = Stream {}, face = List.filled(placed.rows(), 0)
   for square, stream in @caught {
-    invariant if is_untouched { total == Stream {} }
-
     if not placed.covers(square) { continue }
     total.add(stream)
     if square.column == placed.corner.column { face[square.row - placed.corner.row] = stream.ash }

@@ -245,3 +245,15 @@ test "a notebook that the first version saved still gives its finishes" {
   pieces = pottery.notebook.map(fired => fired.sales.map(sale => sale.piece))
   expect pieces[0].size == 15 and pieces[1] == pieces[0]
 }
+
+test "the order that status shows is paid once, and lapses with its season" {
+  var pottery = Pottery(35)
+  expect status(pottery).contains("one smoke cup (shino), for 48 extra.")
+
+  _ = say(edit pottery, "make 2 cups shino; place 1 G1 2 I1; fire 10")
+  expect not status(pottery).contains("smoke cup")
+
+  _ = say(edit pottery, "repeat 1; fire 10")
+  expect pottery.notebook.flat_map(fired => fired.sales.map(sale => sale.price))
+    == [20 + 48, 19, 18, 17]
+}

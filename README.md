@@ -55,29 +55,34 @@ earlier firing again.
 - In any load, a pot whose face and sides are all against other pots, or the side of the shelf, gets
   no ash, and only the heat that soaks in.
 - Each price is exactly the one that NOTES.md gives, from the piece's worth, the demand left by this
-  firing and the last, and the season's orders. Before any bonus, a piece fetches from 40% to 100% of
-  its worth, and a better piece of a finish never has more taken off than a worse one.
-- A season has two orders, for different fine finishes. If any piece matches one, its bonus is paid,
+  firing and the last, and the season's orders. A ruined piece fetches nothing, and any other fetches
+  something. Before any bonus, a piece fetches from 40% to 100% of its worth, and a better piece of a
+  finish never has a larger discount than a worse one.
+- A season has two orders, for different fine finishes. If any piece matches one, its bonus is paid
   for just one pot, which is the best that matches.
-- A ruined piece fetches nothing, and any other fetches something. A firing changes the purse by
-  those prices, less wood, clay and coatings, and by the settlement after every fourth firing. No
-  other move changes the purse.
+- A firing changes the purse by those prices, less wood, clay and coatings, and by the settlement
+  that NOTES.md gives after every fourth firing. No other move changes the purse.
 - Each firing is added to the notebook, and no move alters an earlier entry.
-- `repeat` sets the same forms, clays and coatings in the same places as the firing that it names.
-  No two unfired pots share a number.
+- Those last two rules also hold between the game that's read from the file and the one that's
+  encoded to be saved, whichever command saves it.
+- A `repeat` that's accepted sets the same forms, clays and coatings in the same places as the firing
+  that it names. No two unfired pots share a number.
 - A move that's refused leaves the pottery as it was.
-- The rules for the purse and the notebook hold of every move, and between the game that the program
-  decodes from the file and the one that it encodes to save, whichever command saves it.
+
+The proofs are about moves that finish. They take the tables of sizes, values and costs as given.
 
 ## What's only tested
 
-- How much heat and ash reach each pot.
-- Shelter for a pot that isn't boxed in, as rule 4 of NOTES.md words it. Every pair of pots is tried
-  in every position. On crowded shelves, every form is tried in every position, but only among a
-  sample of neighbors.
-- Which fine finish comes out, and that every order can be filled.
+- The flame model: how much heat and ash reach a pot that isn't boxed in.
+- Shelter for such a pot, as rule 4 of NOTES.md words it. Two pots on a shelf are tried in every form
+  and position, with the other shelves empty and with them walled off. On crowded shelves, every form
+  is tried in every position, but only among a sample of neighbors.
+- Which fine finish comes out, and what a pot's clay and coating cost.
+- That every order can be filled, and that orders change with the season.
 - That a repeated firing gives the same finishes, even from a notebook that the first version saved.
-- That no pot is lost on its way to the kiln.
+- That fair moves other than a firing are accepted, that no pot is lost on its way to the kiln, and
+  that no move crashes or hangs.
 - Reading commands, and everything that's printed, including the warning about a choked load.
-- Starting a game, and reading and writing its file: through crashes and disk faults, and with two windows on one file. The file is checked
-  each time it's read, and one that isn't a game is reported (exit code 1) and left alone.
+- Starting a game, and reading and writing its file: through crashes and disk faults, and with two
+  windows on one file. The file is checked each time it's read, and one that isn't a game is reported
+  (exit code 1) and left alone.

@@ -1,4 +1,6 @@
 // What a player can count on from shelter, which is rule 4 of NOTES.md, and where that stops.
+// The rule allows for rounding, but these loads are fixed and none needs it, so they compare
+// exactly.
 import random
 import ./flame { Exposure, Flow, Wood, max_wood }
 import ./helpers { bare, crowd, cups, load_of }

@@ -58,6 +58,17 @@ test "a cup leaves its shadow on a wide pot that it half shelters" {
   expect not first_exposure([jar, bare(2, :cup, "L1"), bare(3, :cup, "M1")]).has_shadow
 }
 
+test "ash on a pot's side doesn't make a shadow on its covered face" {
+  walls = cups("A1 B1 C1 D1 E1 F1 G1 H1 I1 J1")
+  bowl = first_exposure([bare(1, :bowl, "K2"), bare(2, :dish, "K1")] + walls, 12)
+  expect bowl == Exposure { heat: 1282, ash: 14, has_shadow: false }
+}
+
+test "ash on a pot's side doesn't hide the shadow on its face" {
+  bowl = first_exposure([bare(1, :bowl, "L7"), bare(2, :cup, "M5")], 11)
+  expect bowl == Exposure { heat: 1195, ash: 15, has_shadow: true }
+}
+
 test "flame follows a path that doubles back" {
   expect Flow(cups("B2 C2 D2 E2 A7 B7 C7 D7 B3 B4 B5 D4 D5 D6")).flame_at(square("E8")) > 0
 }

@@ -55,6 +55,11 @@ pub fn fire(load: Load, wood: Wood, recent: [Finish], orders: [Order]) -> Firing
     }
   }
 
+  // A face that no ash can reach has no shadow, so nobody pays for one.
+  claim every sale in result.sales {
+    if flame.is_face_covered(load.pots, sale.piece.placed) { not sale.piece.exposure.has_shadow }
+  }
+
   flow = Flow(load.pots)
   pieces = load.pots.map(placed => {
     exposure = flow.exposure(placed, wood)

@@ -188,6 +188,19 @@ pub spec fn is_boxed_in(pots: [Placed], placed: Placed) -> Bool {
   }
 }
 
+// Other pots stand right against the pot's whole face.
+pub spec fn is_face_covered(pots: [Placed], placed: Placed) -> Bool {
+  every square: Square {
+    if is_at_face(square, placed) { not draft.is_clear(pots, square) }
+  }
+}
+
+spec fn is_at_face(square: Square, placed: Placed) -> Bool {
+  square.shelf == placed.corner.shelf
+    and square.column == placed.corner.column - 1
+    and placed.corner.row <= square.row < placed.corner.row + placed.rows()
+}
+
 // No flame or ash reached the pot, but only the heat that soaks in where it stands.
 pub spec fn is_only_soaked(exposure: Exposure, placed: Placed, wood: Wood) -> Bool {
   exposure.ash == 0

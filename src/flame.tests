@@ -69,6 +69,42 @@ test "ash on a pot's side doesn't hide the shadow on its face" {
   expect bowl == Exposure { heat: 1195, ash: 15, has_shadow: true }
 }
 
+// The ash that blows through each square of a shelf that has the fire to itself.
+fn ash_through(pots: [Placed], shelf: Shelf) -> Map<Square, Int> {
+  steps = draft.steps_to_chimney(pots, shelf)
+  whole_fire = Stream { flame: 3 * full_stream, ash: 3 * full_stream }
+  var flow = Flow {}, streams = Map<Square, Stream>(), ash = Map<Square, Int>()
+  for row in 0..row_count { streams[Square { shelf, row, column: 0 }] = whole_fire }
+  while not streams.is_empty() {
+    for at, stream in streams { ash.get_or_insert(at, 0) += stream.ash }
+    streams = flow.advance(streams, steps)
+  }
+
+  ash
+}
+
+test "a pot has a shadow just when the ash that blows at its face is thick and uneven" (
+  seed: u32,
+  shelf: Shelf,
+  wood: Wood,
+) {
+  var rng = random.new(seed)
+  walls = cups("A8 B8 C8 D8 E8 F8 G8 H8 I8 J8 K8 L8 M8 N8 O8")
+  pots = crowd(edit rng, walls.filter(cup => cup.corner.shelf != shelf), shelf)
+  flow = Flow(pots)
+  blown = ash_through(pots, shelf)
+  for placed in pots {
+    struck = all_squares()
+      .filter(at => not placed.covers(at))
+      .filter(at => draft.step(at, :ahead) is some(next) and placed.covers(next))
+      .map(at => (blown.get(at) else 0) * 40 / 100)
+      .sorted()
+    thickest = struck[struck.size - 1]
+    expect flow.exposure(placed, wood).has_shadow
+      == (pinches(thickest, shelf, wood) >= 12 and 3 * struck[0] <= thickest)
+  }
+}
+
 test "flame follows a path that doubles back" {
   expect Flow(cups("B2 C2 D2 E2 A7 B7 C7 D7 B3 B4 B5 D4 D5 D6")).flame_at(square("E8")) > 0
 }

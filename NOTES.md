@@ -30,7 +30,7 @@ The game's `guide` gives the numbers for forms, clays, coatings and wood.
 - After winter the rent is 1,000. A player with 5,000 left buys the pottery at once, and pays no more rent. One who ends the year in debt, owner or not, starts again as a tenant with 100, and keeps the notebook and the rack.
 - Flame doesn't pass over a short pot, between two corners or from one shelf to another. A walled-off shelf gets only the heat that soaks in, and no ash.
 - A piece is said to be "behind" the nearest pot in each of its rows, at any distance, and "partly behind" them if one of its rows has none.
-- A piece's worth is its form's value, scaled by its clay, its finish, its ring (85% if less than 35°C past maturing, 125% if less than 35°C short of slumping) and, on a success, a neighbor's shadow (130%), and rounded up. A shadow is uneven ash on the pot's face. It changes the description and the price, but not the finish.
+- A piece's worth is its form's value, scaled by its clay, its finish, its ring (85% if less than 35°C past maturing, 125% if less than 35°C short of slumping) and, on a success, a neighbor's shadow (130%), and rounded up. A shadow is uneven ash on the pot's face, and ash on its sides doesn't count. It changes the description and the price, but not the finish.
 - Each piece of a finish takes 6% off the next, counting this firing and the last, down to 40% of its worth. The price is rounded up. The best piece sells first, and of equals the one with the lowest number.
 - Each season has two orders, which lapse when it ends. The best piece that matches gets the bonus, which is 40 more than its form's value. `--seed` picks the orders of a new game, and is ignored for a saved one.
 - A success is any piece that's neither ruined nor dry. The notebook keeps the failures too.

@@ -50,18 +50,18 @@ fn catch_by_pot(stream: Stream, direction: Direction) -> Stream {
 
 // Where the flame went. It doesn't depend on the wood, which only sets how fierce it is.
 pub type Flow {
-  passed: Map<Square, Int> = Map(),     // flame through each clear square
+  passed: Map<Square, Stream> = Map(),  // what went through each clear square
   caught: Map<Square, Stream> = Map(),  // what each square of a pot took
 }
 
 pub fn Flow.new(pots: [Placed]) -> Flow {
-  claim is_caught_in_the_open(result.caught, pots)
+  claim is_caught_in_the_open(result.caught, pots) and stays_out_of_pots(result.passed, pots)
 
   var flow = Flow {}
   routes = Shelf.all.map(shelf => draft.steps_to_chimney(pots, shelf))
   total = routes.sum(steps => openness(steps))
   for shelf in Shelf.all {
-    invariant is_caught_in_the_open(flow.caught, pots)
+    invariant is_caught_in_the_open(flow.caught, pots) and stays_out_of_pots(flow.passed, pots)
 
     steps = routes[Int(shelf)]
     prove every square, _ in steps { draft.is_clear(pots, square) }
@@ -72,7 +72,7 @@ pub fn Flow.new(pots: [Placed]) -> Flow {
     var streams = Map<Square, Stream>()
     for row in 0..row_count { streams[Square { shelf, row, column: 0 }] = entering }
     while not streams.is_empty() {
-      invariant is_caught_in_the_open(flow.caught, pots)
+      invariant is_caught_in_the_open(flow.caught, pots) and stays_out_of_pots(flow.passed, pots)
 
       streams = flow.advance(streams, steps)
     }
@@ -98,12 +98,14 @@ fn Flow.advance(
   steps: Map<Square, Int>,
 ) -> Map<Square, Stream> {
   claim is_caught_from(steps, old @caught, @caught)
+  claim every square, _ in @passed { steps.has(square) or (old @passed).has(square) }
 
   var moved = Map<Square, Stream>()
   for square, stream in streams {
     invariant is_caught_from(steps, old @caught, @caught)
+    invariant every passed, _ in @passed { steps.has(passed) or (old @passed).has(passed) }
 
-    @passed.get_or_insert(square, 0) += stream.flame
+    @passed.get_or_insert(square, Stream {}).add(stream)
     distance = steps.get(square) else panic("flame only enters squares that lead to the chimney")
 
     var rest = stream, ways = List<(Square?, Int)>()
@@ -135,7 +137,7 @@ fn Flow.advance(
   moved
 }
 
-pub fn Flow.flame_at(self, square: Square) -> Int { @passed.get(square) else 0 }
+pub fn Flow.flame_at(self, square: Square) -> Int { @passed.get(square)?.flame else 0 }
 
 // Heat rises, and ash falls.
 table shelf_heat(shelf: Shelf) -> Int {
@@ -159,12 +161,13 @@ pub fn Flow.exposure(self, placed: Placed, wood: Wood) -> Exposure {
   }
 
   claim if is_untouched { is_only_soaked(result, placed, wood) }
+  claim if result.has_shadow {
+    any square, _ in @passed { is_at_face(square, placed) }
+  }
 
-  var total = Stream {}, face = List.filled(placed.rows(), 0)
+  var total = Stream {}
   for square, stream in @caught {
-    if not placed.covers(square) { continue }
-    total.add(stream)
-    if square.column == placed.corner.column { face[square.row - placed.corner.row] = stream.ash }
+    if placed.covers(square) { total.add(stream) }
   }
 
   shelf = placed.corner.shelf
@@ -172,9 +175,23 @@ pub fn Flow.exposure(self, placed: Placed, wood: Wood) -> Exposure {
   licked = 270 * taken.flame / (taken.flame + full_stream / 3)
   heat = soak(wood) + shelf_heat(shelf) - 6 * placed.corner.column + licked
 
+  face = @ash_on_face(placed)
   thickest = face.max() else panic("a pot has a face")
   has_shadow = pinches(thickest, shelf, wood) >= 12 and face.any(ash => ash * 3 <= thickest)
   Exposure { heat, ash: pinches(taken.ash, shelf, wood), has_shadow }
+}
+
+// The ash that struck the pot head on, in each of its rows. What landed on its sides isn't counted.
+fn Flow.ash_on_face(self, placed: Placed) -> List<Int> {
+  claim every ash in result {
+    ash == 0 or any square, _ in @passed { is_at_face(square, placed) }
+  }
+
+  Square { shelf, row, column } = placed.corner
+  List.filled_by(placed.rows(), i => {
+    in_front = Square { shelf, row: row + i, column: column - 1 }
+    catch_by_pot(@passed.get(in_front) else Stream {}, :ahead).ash
+  })
 }
 
 fn pinches(ash: Int, shelf: Shelf, wood: Wood) -> Int {
@@ -219,6 +236,10 @@ spec fn is_before_or_beside(from: Square, square: Square) -> Bool {
 
 spec fn is_caught_in_the_open(caught: Map<Square, Stream>, pots: [Placed]) -> Bool {
   every square, stream in caught { stream == Stream {} or is_in_the_open(pots, square) }
+}
+
+spec fn stays_out_of_pots(passed: Map<Square, Stream>, pots: [Placed]) -> Bool {
+  every square, _ in passed { draft.is_clear(pots, square) }
 }
 
 // Whatever has been caught since `was` came from a square in `steps`, and not from behind.

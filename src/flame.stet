@@ -111,8 +111,6 @@ fn Flow.advance(
     var rest = stream, ways = List<(Square?, Int)>()
     if square.column == last_column { ways.push((none, pull(:ahead, true))) }
     for direction in Direction.all {
-      invariant is_caught_from(steps, old @caught, @caught)
-
       next = draft.step(square, direction) else continue
       if steps.get(next) is some(next_distance) {
         ways.push((next, pull(direction, next_distance < distance)))

@@ -49,11 +49,11 @@ earlier firing again.
 - A load counts as choked exactly when no chain of clear squares leads from the firebox to the
   chimney. A firing is refused, with nothing spent, exactly when the load is choked or empty.
 - A firing yields one piece for each pot. The heat and ash recorded for it are what the flame model
-  gives for that pot, in that load, with that wood. Its finish is the one that the rules give for
-  those, its clay and its coating. It's underfired or slumped exactly when that heat is outside its
+  gives for that pot, in that load, with that wood. Its finish depends only on those, its clay and
+  its coating. It's underfired or slumped exactly when that heat is outside its
   clay's range.
 - In any load, a pot whose face and sides are all against other pots, or the side of the shelf, gets
-  no ash, and only the heat that soaks in.
+  no ash, and only the heat that soaks in. One whose whole face is against other pots has no shadow.
 - Each price is exactly the one that NOTES.md gives, from the piece's worth, the demand left by this
   firing and the last, and the season's orders. A ruined piece fetches nothing, and any other fetches
   something. Before any bonus, a piece fetches from 40% to 100% of its worth, and a better piece of a
@@ -63,26 +63,30 @@ earlier firing again.
 - A firing changes the purse by those prices, less wood, clay and coatings, and by the settlement
   that NOTES.md gives after every fourth firing. No other move changes the purse.
 - Each firing is added to the notebook, and no move alters an earlier entry.
-- Those last two rules also hold between the game that's read from the file and the one that's
-  encoded to be saved, whichever command saves it.
+- Whatever a command saves has the purse and the notebook that were read from the file, or those
+  after one firing by these rules.
 - A `repeat` that's accepted sets the same forms, clays and coatings in the same places as the firing
   that it names. No two unfired pots share a number.
 - A move that's refused leaves the pottery as it was.
 
-The proofs are about moves that finish. They take the tables of sizes, values and costs as given.
+The proofs are about moves that finish. They take the tables of sizes, values and costs as given, and
+also the short definitions of which squares a pot covers, and of being within the edges and headroom.
 
 ## What's only tested
 
-- The flame model: how much heat and ash reach a pot that isn't boxed in.
+- The flame model: how much heat and ash reach a pot that isn't boxed in, and whether a face that's
+  open to the flame has a shadow, which adds to the piece's worth.
 - Shelter for such a pot, as rule 4 of NOTES.md words it. Two pots on a shelf are tried in every form
   and position, with the other shelves empty and with them walled off. On crowded shelves, every form
   is tried in every position, but only among a sample of neighbors.
-- Which fine finish comes out, and what a pot's clay and coating cost.
+- Which finish comes out within the clay's range, whether it's a fine one, dry, crusted or fused.
+- What a pot's clay and coating cost.
 - That every order can be filled, and that orders change with the season.
 - That a repeated firing gives the same finishes, even from a notebook that the first version saved.
 - That fair moves other than a firing are accepted, that no pot is lost on its way to the kiln, and
   that no move crashes or hangs.
-- Reading commands, and everything that's printed, including the warning about a choked load.
+- Reading commands, and that each makes the move that was typed, so that only `fire` fires the kiln.
+- Everything that's printed, including the warning about a choked load.
 - Starting a game, and reading and writing its file: through crashes and disk faults, and with two
   windows on one file. The file is checked each time it's read, and one that isn't a game is reported
   (exit code 1) and left alone.

@@ -3,14 +3,10 @@
 ## Open questions
 SPEC.md is a short brief. These are the readings that were chosen, and the owner may want others.
 
-- **Should every pot in front give shelter?** The brief says that each pot shelters its neighbors, but a pot also turns the flame aside, and that has to go somewhere. A dish at I5 covers one row of a platter at G6, and takes it from 1259°C and ash 23 to 1264°C and ash 26 at `fire 12`. On a crowded shelf, a pot that covers the whole face can do the same if there's a gap between them, or if it's wider. So rule 4 says just when shelter is sure. The flame was left as it is, since with another one, saved notebooks would no longer give their finishes (rule 6).
 - **Should a shadow need a pot in front?** It only needs uneven ash on the face. A cup at L5 aims the flame at one row of a platter at M7, which at `fire 11` earns 30% more for "a neighbor's shadow", though it's "with nothing in front". The alternative is a shadow only on a piece that's behind another.
 - **Should scrapping an earlier season's pot give days back?** It does, so spare days can be banked as cups. With 78 cups from two seasons, a player can make 18 jars, or 108 days' work, in the third. The alternative is to give days back only for this season's pots.
 - **Should losing the pottery cost more?** A tenant who ends the year with 1,000 goes on with 0, but one with 999, or with any debt, starts again with 100 and keeps the rack. So just missing the rent is better than just paying it.
 - **Should the notebook's table say that a pot was turned?** It gives just the square, and `notebook ashglass` or `notebook 1` gives the turn and the neighbors. A player who copies the square from the table may set the pot the other way.
-- **Is there luck in a firing?** No. The same load and the same wood always give the same surfaces, or the notebook would be worth little. Only the customers vary.
-- **What is a load with no path to the chimney?** One in which all three shelves are walled off, and it can't be fired. If only some are, the player is warned and may fire: the flame goes through the others.
-- **Does the game end?** The brief gives no goal. There is a yearly rent that can close the pottery, and a price at which the player buys it.
 
 ## Rules that must always hold
 1. My pots fit their shelves, and no two of them overlap.
@@ -32,6 +28,9 @@ The game's `guide` gives the numbers for forms, clays, coatings and wood.
 - Pots are numbered from 1 to 99, lowest free number first, so the workshop holds 99.
 - Nothing is paid for until it's fired, and the purse may go below zero during a year, so a player is never stuck.
 - After winter the rent is 1,000. A player with 5,000 left buys the pottery at once, and pays no more rent. One who ends the year in debt, owner or not, starts again as a tenant with 100, and keeps the notebook and the rack.
+- There's no luck in a firing: the same load and the same wood always give the same surfaces. Only the customers vary.
+- A load is choked only if all three shelves are walled off. If just some are, the player is warned and may fire, and the flame goes through the others.
+- Shelter is sure only where rule 4 says so. Any other pot in front may turn the flame onto the one behind it.
 - Flame doesn't pass over a short pot, between two corners or from one shelf to another. A walled-off shelf gets only the heat that soaks in, and no ash.
 - A piece is said to be "behind" the nearest pot in each of its rows, at any distance, and "partly behind" them if one of its rows has none.
 - A piece's worth is its form's value, scaled by its clay, its finish, its ring (85% if less than 35°C past maturing, 125% if less than 35°C short of slumping) and, on a success, a neighbor's shadow (130%), and rounded up. A shadow is uneven ash on the pot's face, and ash on its sides doesn't count. It changes the description and the price, but not the finish.

@@ -97,6 +97,21 @@ test "the landlord comes after every fourth firing" {
   expect status(pottery).starts_with("It's spring of year 3. Purse: 100.")
 }
 
+test "whoever loses the pottery starts again with just the notebook" {
+  var pottery = Pottery(1)
+  for _ in 0..3 { _ = say(edit pottery, "make cup; place 1 A1; fire 1") }
+  reply = say(edit pottery, "make cup; make jar; place 1 A1; fire 1").replace("\n", " ")
+  expect reply.contains("It's spring of year 2. Purse: 0. 40 days left at the wheel. Rent of")
+  expect reply.contains(
+    "THE POTTERY IS LOST. Your rack goes with it. You take your notebook to the next valley, "
+      + "and start again with nothing."
+  )
+  expect say(edit pottery, "scrap 2") == "You have no pot 2."
+  for number in 1..=4 {
+    expect say(edit pottery, "notebook {number}").starts_with("Firing {number}, ")
+  }
+}
+
 test "repeating a firing gives the same pieces, whatever the season" (
   attempts: List<Placed>,
   wood: Wood,

@@ -44,11 +44,16 @@ pub fn Finances.reckon(edit self) -> Reckoning {
   :bought
 }
 
+// Whether a potter who ends the year with this purse loses the pottery.
+pub spec fn falls_short(purse: Int, is_owner: Bool) -> Bool {
+  purse < if is_owner { 0 } else { rent }
+}
+
 // Whether `now` is what's left to a potter who ended the year with this purse.
 pub spec fn is_settled(purse: Int, was_owner: Bool, now: Finances) -> Bool {
-  left = if was_owner { purse } else { purse - rent }
-  if left < 0 { return now.purse == starting_purse and not now.is_owner }
+  if falls_short(purse, was_owner) { return now.purse == starting_purse and not now.is_owner }
 
+  left = if was_owner { purse } else { purse - rent }
   buys = not was_owner and left >= purchase_price
   now.is_owner == (was_owner or buys)
     and now.purse == if buys { left - purchase_price } else { left }

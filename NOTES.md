@@ -5,7 +5,6 @@ SPEC.md is a short brief. These are the readings that were chosen, and the owner
 
 - **Should a shadow need a pot in front?** It only needs uneven ash on the face. A cup at L5 aims the flame at one row of a platter at M7, which at `fire 11` earns 30% more for "a neighbor's shadow", though it's "with nothing in front". The alternative is a shadow only on a piece that's behind another.
 - **Should scrapping an earlier season's pot give days back?** It does, so spare days can be banked as cups. With 78 cups from two seasons, a player can make 18 jars, or 108 days' work, in the third. The alternative is to give days back only for this season's pots.
-- **Should losing the pottery cost more?** A tenant who ends the year with 1,000 goes on with 0, but one with 999, or with any debt, starts again with 100 and keeps the rack. So just missing the rent is better than just paying it.
 - **Should the notebook's table say that a pot was turned?** It gives just the square, and `notebook ashglass` or `notebook 1` gives the turn and the neighbors. A player who copies the square from the table may set the pot the other way.
 
 ## Rules that must always hold
@@ -20,6 +19,7 @@ SPEC.md is a short brief. These are the readings that were chosen, and the owner
 5. Every pot that I fire comes out with a description and a price, and my purse changes by just those prices, less the costs that I'm shown.
 6. My notebook never loses a firing, and what it records is enough to get the same finishes again.
 7. A command that's refused changes nothing.
+8. Losing the pottery never leaves me more coins or pots than keeping it would have.
 
 ## Other rules that a player would notice
 The game's `guide` gives the numbers for forms, clays, coatings and wood.
@@ -27,7 +27,7 @@ The game's `guide` gives the numbers for forms, clays, coatings and wood.
 - A season has 40 days at the wheel, and ends with its firing. Unused days are lost, and unfired pots stay on the rack. Scrapping a pot gives its days back, whenever it was made, but there are never more than 40 left.
 - Pots are numbered from 1 to 99, lowest free number first, so the workshop holds 99.
 - Nothing is paid for until it's fired, and the purse may go below zero during a year, so a player is never stuck.
-- After winter the rent is 1,000. A player with 5,000 left buys the pottery at once, and pays no more rent. One who ends the year in debt, owner or not, starts again as a tenant with 100, and keeps the notebook and the rack.
+- After winter the rent is 1,000. A player with 5,000 left buys the pottery at once, and pays no more rent. One who ends the year in debt, owner or not, loses the pottery, starts again as a tenant with 0 coins and an empty rack, and keeps the whole notebook. Only a new game starts with 100.
 - There's no luck in a firing: the same load and the same wood always give the same surfaces. Only the customers vary.
 - A load is choked only if all three shelves are walled off. If just some are, the player is warned and may fire, and the flame goes through the others.
 - Shelter is sure only where rule 4 says so. Any other pot in front may turn the flame onto the one behind it.

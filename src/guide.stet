@@ -5,6 +5,7 @@ import ./finish { ash_melts, dusted_ash, melt_of, thick_ash }
 import ./firing { wood_price }
 import ./pots { Clay, Coating, Form }
 import ./prose
+import ./year { rent }
 
 pub fn welcome() -> Text {
   "FOUR FIRINGS A YEAR\n\n"
@@ -83,6 +84,9 @@ fn lore() -> Text {
     "A pot is dusted by {dusted_ash} pinches of ash, and thick with it at {thick_ash}. Thick ash is only "
       + "a crust below {ash_melts}°C. Each pinch makes a glaze melt and run one degree sooner. Clay "
       + "rings best just short of slumping. Buyers tire of a finish, so vary your load.",
+    "A tenant owes {rent} coins of rent after winter. If you can't pay it, or end a year in debt as "
+      + "the owner, you lose the pottery and your rack with it. You start again as a tenant with 0 "
+      + "coins, and keep only your notebook.",
   ]
   paragraphs.map(text => prose.paragraph(text)).join("\n")
 }

@@ -130,8 +130,8 @@ fn tell_reckoning(reckoning: Reckoning) -> Text {
     }
     :kept => "No landlord comes. You sweep the shelves of your own kiln."
     :evicted => {
-      "You can't pay what you owe, and THE POTTERY IS LOST. You take your notebook and your rack "
-        + "to the next valley, and start again with {year.starting_purse} borrowed coins."
+      "You can't pay what you owe, and THE POTTERY IS LOST. Your rack goes with it. "
+        + "You take your notebook to the next valley, and start again with nothing."
     }
   }
 }

@@ -61,6 +61,7 @@ test "no pot is lost or doubled, and the purse moves by what the unloading says"
       :make(batch) => batch.count
       :scrap(scrapped) => -scrapped.size
       :repeat(number) => missing(was.notebook[number - 1].load(), was.rack)
+      :fire(_) if reply.contains("You can't pay what you owe") => -numbers(was).size
       :fire(_) => -was.load.pots.size
       else => 0
     }
@@ -94,7 +95,7 @@ test "the landlord comes after every fourth firing" {
     expect reply.contains("The year is over") == (firings % 4 == 0)
   }
 
-  expect status(pottery).starts_with("It's spring of year 3. Purse: 100.")
+  expect status(pottery).starts_with("It's spring of year 3. Purse: 0.")
 }
 
 test "whoever loses the pottery starts again with just the notebook" {
@@ -111,6 +112,8 @@ test "whoever loses the pottery starts again with just the notebook" {
     expect say(edit pottery, "notebook {number}").starts_with("Firing {number}, ")
   }
 }
+
+expect guide.craft().replace("\n", " ").contains("you lose the pottery and your rack with it")
 
 test "repeating a firing gives the same pieces, whatever the season" (
   attempts: List<Placed>,

@@ -170,7 +170,7 @@ pub fn Pottery.fire(edit self, wood: Wood) -> Unloaded {
       and result.firing.wood == wood
       and @notebook == old @notebook + [result.firing]
       and @load.pots.is_empty()
-      and @rack == old @rack
+      and if result.reckoning == :evicted { @rack.is_empty() } else { @rack == old @rack }
   }
 
   claim if succeeds { is_fired(old self, self, wood) }
@@ -185,7 +185,7 @@ pub fn Pottery.fire(edit self, wood: Wood) -> Unloaded {
       none | some(:kept) => @finances.purse == earned
       some(:paid_rent) => @finances.purse == earned - year.rent
       some(:bought) => @finances.purse == earned - year.rent - year.purchase_price
-      some(:evicted) => @finances.purse == year.starting_purse and earned < year.rent
+      some(:evicted) => @finances.purse == 0 and earned < year.rent
     }
   }
 
@@ -198,7 +198,9 @@ pub fn Pottery.fire(edit self, wood: Wood) -> Unloaded {
   @days_left = days_per_season
 
   is_year_over = @notebook.size % year.firings_a_year == 0
-  Unloaded { firing: fired, reckoning: if is_year_over { @finances.reckon() } else { none } }
+  reckoning = if is_year_over { @finances.reckon() } else { none }
+  if reckoning == :evicted { @rack.clear() }
+  Unloaded { firing: fired, reckoning }
 }
 
 // The two things that a move can do to the purse and the notebook.
@@ -214,7 +216,7 @@ pub spec fn is_fired(was: Pottery, now: Pottery, wood: Wood) -> Bool {
   earned = purse_after(was, fired)
   now.notebook == was.notebook + [fired]
     and now.load.pots.is_empty()
-    and now.rack == was.rack
+    and (if is_lost(was, now) { now.rack.is_empty() } else { now.rack == was.rack })
     and draft.has_route(was.load.pots)
     and fired.wood == wood
     and firing.is_record_of(fired, was.load)

@@ -42,6 +42,25 @@ test "a firing sells the load, and leaves the rack for next season" {
   expect pottery.days_left == days_per_season
 }
 
+test "the rack stays with whoever keeps the pottery, tenant or owner" {
+  (at_years_end, now, pots) = each(
+    (Finances { purse: 999 }, Finances { purse: 0 }, 0),
+    (Finances { purse: 1000 }, Finances { purse: 0 }, 1),
+    (Finances { purse: 6000 }, Finances { purse: 0, is_owner: true }, 1),
+    (Finances { purse: 0, is_owner: true }, Finances { purse: 0, is_owner: true }, 1),
+    (Finances { purse: -1, is_owner: true }, Finances { purse: 0 }, 0),
+  )
+  var pottery = Pottery(1)
+  pottery.finances = Finances { ..at_years_end, purse: at_years_end.purse + 4 * 17 }
+  _ = pottery.make(:jar, :stoneware, :bare)
+  for _ in 0..4 {
+    pottery.load_cups("A1")
+    expect pottery.fire(1).firing.profit() == -17
+  }
+
+  expect pottery.finances == now and pottery.rack.size == pots and pottery.notebook.size == 4
+}
+
 test "an empty or choked kiln isn't fired, and one gap is enough" {
   var pottery = Pottery(1)
   expect pottery.fire(10) fails firing.Unfit.empty

@@ -22,7 +22,7 @@ pub fn Finances.reckon(edit self) -> Reckoning {
   claim (result == :evicted) == (old @purse < due)
   claim (result == :bought) == (not old @is_owner and old @purse >= rent + purchase_price)
   claim @purse == match result {
-    :evicted => starting_purse
+    :evicted => 0
     :bought => old @purse - rent - purchase_price
     :paid_rent | :kept => old @purse - due
   }
@@ -32,7 +32,7 @@ pub fn Finances.reckon(edit self) -> Reckoning {
 
   if not @is_owner { @purse -= rent }
   if @purse < 0 {
-    self = Finances {}
+    self = Finances { purse: 0, is_owner: false }
     return :evicted
   }
 
@@ -51,7 +51,7 @@ pub spec fn falls_short(purse: Int, is_owner: Bool) -> Bool {
 
 // Whether `now` is what's left to a potter who ended the year with this purse.
 pub spec fn is_settled(purse: Int, was_owner: Bool, now: Finances) -> Bool {
-  if falls_short(purse, was_owner) { return now.purse == starting_purse and not now.is_owner }
+  if falls_short(purse, was_owner) { return now.purse == 0 and not now.is_owner }
 
   left = if was_owner { purse } else { purse - rent }
   buys = not was_owner and left >= purchase_price
@@ -64,12 +64,12 @@ expect [0, 3, 4].map(done => date(done))
 
 test "each way that a year can end" {
   (was, reckoning, now) = each(
-    (Finances { purse: 999 }, Reckoning.evicted, Finances { purse: 100 }),
+    (Finances { purse: 999 }, Reckoning.evicted, Finances { purse: 0 }),
     (Finances { purse: 1000 }, Reckoning.paid_rent, Finances { purse: 0 }),
     (Finances { purse: 5999 }, Reckoning.paid_rent, Finances { purse: 4999 }),
     (Finances { purse: 6000 }, Reckoning.bought, Finances { purse: 0, is_owner: true }),
     (Finances { purse: 0, is_owner: true }, Reckoning.kept, Finances { purse: 0, is_owner: true }),
-    (Finances { purse: -1, is_owner: true }, Reckoning.evicted, Finances { purse: 100 }),
+    (Finances { purse: -1, is_owner: true }, Reckoning.evicted, Finances { purse: 0 }),
   )
   var finances = copy was
   expect finances.reckon() == reckoning and finances == now

@@ -40,6 +40,32 @@ test "a game goes on where it stopped, and another file is another game" with sc
   })
 }
 
+const no_days_back = "Pots from an earlier season give no days back.\n"
+
+test "only this season's pots give their days back, with or without quitting" with scenarios {
+  with_game(() => {
+    moves = [
+      "make 3 cups\nplace 1 A1\nfire 1\nmake jar\nmake bowl\n",
+      "scrap 2\n",
+      "scrap 3 4\n",
+      "scrap 1\n",
+    ]
+    quits = each(false, true)
+    printed = if quits {
+      moves.map(move => session(move)).join("")
+    } else {
+      session(moves.join(""))
+    }
+
+    expect printed.contains("Made:\n  bare stoneware bowl: 4\n31 days left")
+    expect printed.contains("Scrapped:\n  bare stoneware cup: 2\n{no_days_back}31 days left")
+    expect printed.contains(
+      "Scrapped:\n  bare stoneware cup: 3\n  bare stoneware bowl: 4\n{no_days_back}34 days left"
+    )
+    expect printed.contains("Scrapped:\n  bare stoneware jar: 1\n40 days left")
+  })
+}
+
 test "a file that isn't a game is left alone" with scenarios {
   with_game(() => {
     _ = session("{a_season}make cup\n")

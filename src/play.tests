@@ -33,6 +33,15 @@ test "a command that fails partway does nothing, and says why" {
   expect pottery == was
 }
 
+test "coating, lifting or repeating an older pot doesn't make it new" {
+  var pottery = Pottery(1)
+  reply = say(edit pottery, "make 3 cups; place 1 A1 2 C1; fire 1; repeat 1")
+  expect numbers(pottery) == [3, 1] and reply.ends_with("\n39 days left at the wheel.\n")
+  expect say(edit pottery, "coat 3 shino; lift 3; scrap 3")
+    .ends_with("\n39 days left at the wheel.\n")
+  expect say(edit pottery, "scrap 1").ends_with("cup: 1\n40 days left at the wheel.\n")
+}
+
 test "two pots can trade places" {
   var pottery = Pottery(1)
   _ = say(edit pottery, "make 2 cups; place 1 A1 2 A2; place 1 A2 2 A1")

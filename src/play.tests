@@ -260,6 +260,37 @@ test "a long game keeps its notebook and its pots apart, and can always be read 
   expect json.decode_saved<Pottery>(json.encode(pottery)) == pottery
 }
 
+// This player scraps and fires often, so that pots of several seasons mix and numbers are reused.
+fn hoarders_line(edit rng: random.Rng, pottery: Pottery) -> Text {
+  number = rng.choice(numbers(pottery)) else 1
+  match rng.below(8) {
+    0 | 1 => "make 2 {Form.all[rng.below(Form.all.size)].name}"
+    2 => "scrap {number} {rng.choice(numbers(pottery)) else 1}"
+    3 => "fire 12"
+    4 => "repeat {max(pottery.notebook.size, 1)}"
+    else => random_line(edit rng, pottery)
+  }
+}
+
+test "the pots made in a season and not scrapped account for just the days that are gone" (
+  seed: u32,
+) {
+  var rng = random.new(seed), pottery = Pottery(1), work = Map<Int, Int>()
+  for _ in 0..60 {
+    was = copy pottery
+    _ = say(edit pottery, hoarders_line(edit rng, was))
+    pottery = json.decode_saved<Pottery>(json.encode(pottery))
+
+    if pottery.notebook.size > was.notebook.size { work = Map() }
+    work.retain((number, _) => numbers(pottery).has(number))
+    for pot in pottery.rack + pottery.load.pots.map(placed => placed.pot) {
+      if not numbers(was).has(pot.number) { work[pot.number] = pot.form.days }
+    }
+
+    expect work.values().sum() == 40 - pottery.days_left
+  }
+}
+
 // One firing with every form, clay and coating, as the game's first version saved it.
 const old_game: [u8] = embed "golden/first_version.json"
 

@@ -4,7 +4,6 @@
 SPEC.md is a short brief. These are the readings that were chosen, and the owner may want others.
 
 - **Should a shadow need a pot in front?** It only needs uneven ash on the face. A cup at L5 aims the flame at one row of a platter at M7, which at `fire 11` earns 30% more for "a neighbor's shadow", though it's "with nothing in front". The alternative is a shadow only on a piece that's behind another.
-- **Should scrapping an earlier season's pot give days back?** It does, so spare days can be banked as cups. With 78 cups from two seasons, a player can make 18 jars, or 108 days' work, in the third. The alternative is to give days back only for this season's pots.
 - **Should the notebook's table say that a pot was turned?** It gives just the square, and `notebook ashglass` or `notebook 1` gives the turn and the neighbors. A player who copies the square from the table may set the pot the other way.
 
 ## Rules that must always hold
@@ -20,11 +19,12 @@ SPEC.md is a short brief. These are the readings that were chosen, and the owner
 6. My notebook never loses a firing, and what it records is enough to get the same finishes again.
 7. A command that's refused changes nothing.
 8. Losing the pottery never leaves me more coins or pots than keeping it would have.
+9. The pots that I make in one season, less those of them that I scrap in it, never come to more than 40 days' work.
 
 ## Other rules that a player would notice
 The game's `guide` gives the numbers for forms, clays, coatings and wood.
 
-- A season has 40 days at the wheel, and ends with its firing. Unused days are lost, and unfired pots stay on the rack. Scrapping a pot gives its days back, whenever it was made, but there are never more than 40 left.
+- A season has 40 days at the wheel, and ends with its firing. Unused days are lost, and unfired pots stay on the rack. Any pot can be scrapped, but only one made this season, by `make` or `repeat`, gives its days back. Coating, placing or lifting an older pot, or a `repeat` that takes it from the rack, doesn't make it new. A pot's age survives quitting.
 - Pots are numbered from 1 to 99, lowest free number first, so the workshop holds 99.
 - Nothing is paid for until it's fired, and the purse may go below zero during a year, so a player is never stuck.
 - After winter the rent is 1,000. A player with 5,000 left buys the pottery at once, and pays no more rent. One who ends the year in debt, owner or not, loses the pottery, starts again as a tenant with 0 coins and an empty rack, and keeps the whole notebook. Only a new game starts with 100.

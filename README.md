@@ -42,6 +42,9 @@ Three cups won't pay for the wood, so fill the kiln. `help` lists the commands, 
 the clays and coatings. `notebook` shows the conditions behind each success, and `repeat` loads an
 earlier firing again.
 
+`scrap` gives days back only for a pot that was made this season. A game that was saved before pots
+had an age still opens, and all of its unfired pots count as an earlier season's.
+
 ## What's proved
 
 - Pots in the kiln are within their shelf's edges and headroom, and no two share a square. The load

@@ -29,7 +29,7 @@ pub type Command = act(Action) | ask(Query) | quit
 pub table Verb | usage: Str                      | purpose: Str {
   make         | "make 3 cups porcelain celadon" | "make pots (bare stoneware, unless you say)"
   coat         | "coat 1 2 shino"                | "change the coating of pots, by number"
-  scrap        | "scrap 1 2"                     | "scrap pots, and get their days back"
+  scrap        | "scrap 1 2"                     | "scrap pots (only this season's give days back)"
   place        | "place 1 F2 2 K4 turned"        | "set pots down, by their top left squares"
   stack        | "stack"                         | "have the apprentice load whatever is on the rack"
   lift         | "lift 1 2"                      | "take pots out of the kiln (or: lift all)"

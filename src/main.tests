@@ -77,6 +77,7 @@ test "a file that isn't a game is left alone" with scenarios {
       saved.replace(`"row":0`, `"row":4`),
       saved.replace(`"number":3`, `"number":1`),
       saved.replace(`"price":`, `"price":9000000000000000`),
+      saved.replace(`"days_left":39`, `"days_left":40`),
     )
     write_file("pottery.json", other)
     ended = run_command("", input: "make cup\n")

@@ -10,7 +10,7 @@ import ./guide
 import ./kiln { Misfit, Shelf }
 import ./market
 import ./notebook
-import ./pots { Clay, Coating, Form, Pot, max_number }
+import ./pots { Clay, Coating, Form, Number, Pot, max_number }
 import ./pottery { Pottery, Refusal, is_fired, is_same_load, keeps_books }
 import ./prose
 import ./unloading
@@ -52,8 +52,7 @@ fn attempt(edit pottery: Pottery, action: Action) -> Text {
   match action {
     :make(batch) => make(edit pottery, batch)
     :coat(numbers, coating) => list("Coated", numbers.map(number => pottery.coat(number, coating)))
-    :scrap(numbers) =>
-      list("Scrapped", numbers.map(number => pottery.scrap(number))) + days_left(pottery)
+    :scrap(numbers) => scrap(edit pottery, numbers)
     :place(moves) => place(edit pottery, moves)
     :lift(numbers) => {
       list("On the rack", numbers.map(number => pottery.lift(number)))
@@ -81,6 +80,13 @@ fn make(edit pottery: Pottery, batch: Batch) -> Text {
   }
 
   list("Made", made) + days_left(pottery)
+}
+
+fn scrap(edit pottery: Pottery, numbers: [Number]) -> Text {
+  are_all_new = numbers.all(number => pottery.made_this_season.has(number))
+  var text = list("Scrapped", numbers.map(number => pottery.scrap(number)))
+  if not are_all_new { text.add("Pots from an earlier season give no days back.\n") }
+  text + days_left(pottery)
 }
 
 fn place(edit pottery: Pottery, moves: [Move]) -> Text {

@@ -304,6 +304,21 @@ test "a notebook that the first version saved still gives its finishes" {
   expect pieces[0].size == 15 and pieces[1] == pieces[0]
 }
 
+// One firing, and then a jar on the rack and a bowl in the kiln, saved before pots had an age.
+const second_game: [u8] = embed "golden/second_version.json"
+
+test "in a game that was saved without ages, every pot is an earlier season's" {
+  var pottery = json.decode_saved<Pottery>(second_game)
+  expect pottery.is_possible() and pottery.days_left == 31
+  for number in [1, 2] {
+    expect say(edit pottery, "scrap {number}").contains("give no days back.\n31 days left")
+  }
+
+  expect say(edit pottery, "make jar; scrap 1").contains("jar: 1\n31 days left")
+}
+
+expect guide.help().contains("only this season's give days back")
+
 test "the order that status shows is paid once, and lapses with its season" {
   var pottery = Pottery(35)
   expect status(pottery).contains("one smoke cup (shino), for 48 extra.")

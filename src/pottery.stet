@@ -24,7 +24,19 @@ pub type Pottery {
   pub readonly rack: List<Pot> = [],
   pub readonly load: Load,
   pub readonly notebook: List<Firing> = [],
+
+  // Every other unfired pot is an earlier season's, as are all those in a game saved without this.
+  pub readonly made_this_season: Map<Number, Form> = Map(),
 }
+  // This season's pots and the days that are left never come to more than a season.
+  claim @days_left + @made_this_season.values().sum(form => form.days) <= days_per_season
+  // A pot that's gone isn't counted, so its number starts afresh.
+  // allow(slow-guard): the workshop holds fewer than a hundred pots.
+  claim every number, form in @made_this_season {
+    (any pot in @rack { pot.number == number and pot.form == form })
+      or any placed in @load.pots { placed.pot.number == number and placed.pot.form == form }
+  }
+  claim every method except [fire] { keeps_time(old self, self) }
   // A number names just one pot.
   // allow(slow-guard): the workshop holds fewer than a hundred pots.
   claim every i, a in @rack {
@@ -71,6 +83,7 @@ pub fn Pottery.make(edit self, form: Form, clay: Clay, coating: Coating) -> Pot 
     if @find(number) is not none { continue }
     pot = Pot { number, form, clay, coating }
     @days_left -= form.days
+    @made_this_season[number] = form
     @rack.push(pot)
     return pot
   }
@@ -86,12 +99,12 @@ pub fn Pottery.coat(edit self, number: Number, coating: Coating) -> Pot {
   pot
 }
 
-// Gives the pot's days back, though a season never has more than it started with.
+// Gives the pot's days back, if it was made this season.
 pub fn Pottery.scrap(edit self, number: Number) -> Pot {
   pot = @find(number) else fail Refusal.no_such_pot(number)
   @load.remove(number)
   @rack.retain(racked => racked.number != number)
-  @days_left = min(@days_left + pot.form.days, days_per_season)
+  if @made_this_season.swap_remove(number) is some(form) { @days_left += form.days }
   pot
 }
 
@@ -127,6 +140,8 @@ pub fn Pottery.repeat(edit self, index: Int) -> Wood {
   wanted = earlier.load()
   for at, placed in wanted {
     invariant is_same_load(@load.pots, wanted[..at])
+    invariant keeps_time(old self, self)
+    invariant every number: Number { has_pot(self, number) or not has_pot(old self, number) }
 
     Pot { form, clay, coating, .. } = placed.pot
     ready = @rack.first_where(pot => pot == Pot { number: pot.number, form, clay, coating })
@@ -170,6 +185,8 @@ pub fn Pottery.fire(edit self, wood: Wood) -> Unloaded {
       and result.firing.wood == wood
       and @notebook == old @notebook + [result.firing]
       and @load.pots.is_empty()
+      and @days_left == 40
+      and @made_this_season.is_empty()
       and if result.reckoning == :evicted { @rack.is_empty() } else { @rack == old @rack }
   }
 
@@ -196,11 +213,28 @@ pub fn Pottery.fire(edit self, wood: Wood) -> Unloaded {
   @notebook.push(fired)
   @load = Load()
   @days_left = days_per_season
+  @made_this_season = Map()
 
   is_year_over = @notebook.size % year.firings_a_year == 0
   reckoning = if is_year_over { @finances.reckon() } else { none }
   if reckoning == :evicted { @rack.clear() }
   Unloaded { firing: fired, reckoning }
+}
+
+// Within a season, a pot is new from when it appears until it's gone, and an older one stays old.
+// Days are spent or given back only as the new ones come and go.
+spec fn keeps_time(was: Pottery, now: Pottery) -> Bool {
+  now.days_left + now.made_this_season.values().sum(form => form.days)
+      == was.days_left + was.made_this_season.values().sum(form => form.days)
+    and every number: Number {
+      now.made_this_season.has(number)
+        == (has_pot(now, number) and (was.made_this_season.has(number) or not has_pot(was, number)))
+    }
+}
+
+spec fn has_pot(pottery: Pottery, number: Number) -> Bool {
+  (any pot in pottery.rack { pot.number == number })
+    or any placed in pottery.load.pots { placed.pot.number == number }
 }
 
 // The two things that a move can do to the purse and the notebook.

@@ -1,4 +1,5 @@
 import ./helpers { bare, load_of }
+import ./kiln { Placed }
 
 fn two_firings() -> List<Firing> {
   [
@@ -20,6 +21,24 @@ test "the overview has the best piece of each success" {
     plain     bare stoneware cup  H2  1200°C    4    10       1
     sesame    bare stoneware cup  C3  1230°C   16     9       2
     ashglass  bare stoneware jar  K1  1226°C   55     9       2
+
+    Name a finish or a firing's number for more, as in: notebook 2
+
+    """
+}
+
+test "the overview says which pieces were turned" {
+  dish = bare(1, :dish, "H1")
+  firings = [Placed { ..dish, is_turned: true }, dish].map(placed => {
+    firing.fire(load_of([placed]), 11, [], [])
+  })
+
+  expect overview(firings) == """
+    You've found 2 of the 21 fine finishes, in 2 firings.
+
+    FINISH     pot                  at           heat  ash  wood  firing
+    ashglass   bare stoneware dish  H1 turned  1283°C   32    11       1
+    dragonfly  bare stoneware dish  H1         1291°C   54    11       2
 
     Name a finish or a firing's number for more, as in: notebook 2
 

@@ -1,5 +1,8 @@
+import ./command { Batch, Move }
+import ./flame { Wood }
 import ./helpers { bare, load_of }
 import ./kiln { Placed }
+import ./pots { Pot }
 
 fn two_firings() -> List<Firing> {
   [
@@ -43,6 +46,26 @@ test "the overview says which pieces were turned" {
     Name a finish or a firing's number for more, as in: notebook 2
 
     """
+}
+
+test "a row of the table, typed as commands, makes, sets and fires its pot as before" (
+  attempts: List<Placed>,
+  wood: Wood,
+) {
+  load = load_of(attempts)
+  if firing.unfit(load) is not none { return }
+
+  fired = firing.fire(load, wood, [], [])
+  notes = fired.sales.map(sale => Note { index: 0, piece: sale.piece })
+  printed = note_table([fired], notes)
+  for i, placed in load.pots {
+    cells = printed.lines()[i + 1].split_text("  ").filter(cell => not cell.is_blank())
+    Pot { form, clay, coating, .. } = placed.pot
+    move = Move { number: 1, corner: placed.corner, is_turned: placed.is_turned }
+    expect command.parse("make {cells[1]}") == :act(:make(Batch { count: 1, form, clay, coating }))
+    expect command.parse("place 1 {cells[2]}") == :act(:place([move]))
+    expect command.parse("fire {cells[5]}") == :act(:fire(wood))
+  }
 }
 
 test "a finish's page has every piece of it, with its neighbors" {

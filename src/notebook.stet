@@ -41,7 +41,7 @@ fn note_table(firings: [Firing], notes: [Note]) -> Text {
     rows.push([
       finish.name,
       prose.kind(placed.pot),
-      placed.corner.name(),
+      prose.position(placed),
       "{exposure.heat}°C",
       "{exposure.ash}",
       "{firings[note.index].wood}",

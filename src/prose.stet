@@ -1,5 +1,6 @@
 // Small pieces of wording that the screens share.
 import unicode/wrapping
+import ./kiln { Placed }
 import ./pots { Pot }
 
 const page_width = 78
@@ -15,6 +16,11 @@ pub fn kind(pot: Pot) -> Text { "{pot.coating.name} {pot.clay.name} {pot.form.na
 
 // Such as "cup 3".
 pub fn label(pot: Pot) -> Text { "{pot.form.name} {pot.number}" }
+
+// Such as "H1" or "H1 turned", which is what `place` takes.
+pub fn position(placed: Placed) -> Text {
+  if placed.is_turned { "{placed.corner.name()} turned" } else { placed.corner.name() }
+}
 
 // Such as "a, b and c".
 pub fn series(items: [Text]) -> Text {

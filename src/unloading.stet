@@ -48,9 +48,8 @@ table ring_remark(ring: Ring) -> Str {
 // Where a piece stood in its load, and what reached it there.
 pub fn conditions(piece: Piece, pots: [Placed]) -> Text {
   placed = piece.placed
-  turned = if placed.is_turned { " turned" } else { "" }
   shelter = tell_shelter(placed, pots)
-  "{piece.exposure.heat}°C, ash {piece.exposure.ash}, at {placed.corner.name()}{turned}, {shelter}."
+  "{piece.exposure.heat}°C, ash {piece.exposure.ash}, at {prose.position(placed)}, {shelter}."
 }
 
 fn tell_shelter(placed: Placed, pots: [Placed]) -> Text {

@@ -319,6 +319,29 @@ test "in a game that was saved without ages, every pot is an earlier season's" {
 
 expect guide.help().contains("only this season's give days back")
 
+test "a piece is paid for a shadow only if it's behind another" {
+  (moves, verdict, conditions, has_shadow, purse) = each(
+    (
+      "make cup; make platter; place 1 L5 2 M7",
+      "ASHGLASS (glassy) 103 coins",
+      "1217°C, ash 35, at M7, with nothing in front.",
+      false,
+      42,
+    ),
+    (
+      "make bowl; make cup; place 1 L7 2 M5",
+      "SESAME (pale) 49 coins",
+      "at L7, partly behind cup 2.",
+      true,
+      -8,
+    ),
+  )
+  var pottery = Pottery(1)
+  reply = say(edit pottery, "{moves}; fire 11").words().list().join(" ")
+  expect reply.contains("left its shadow") == has_shadow
+  expect reply.contains(verdict) and reply.contains(conditions) and pottery.finances.purse == purse
+}
+
 test "the order that status shows is paid once, and lapses with its season" {
   var pottery = Pottery(35)
   expect status(pottery).contains("one smoke cup (shino), for 48 extra.")

@@ -60,6 +60,13 @@ pub fn fire(load: Load, wood: Wood, recent: [Finish], orders: [Order]) -> Firing
     if flame.is_face_covered(load.pots, sale.piece.placed) { not sale.piece.exposure.has_shadow }
   }
 
+  // A shadow needs a pot to cast it.
+  claim every sale in result.sales {
+    if sale.piece.exposure.has_shadow {
+      any other in load.pots { kiln.is_in_front_of(other, sale.piece.placed) }
+    }
+  }
+
   flow = Flow(load.pots)
   pieces = load.pots.map(placed => {
     exposure = flow.exposure(placed, wood)

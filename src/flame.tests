@@ -83,7 +83,7 @@ fn ash_through(pots: [Placed], shelf: Shelf) -> Map<Square, Int> {
   ash
 }
 
-test "a pot has a shadow just when the ash that blows at its face is thick and uneven" (
+test "a pot has a shadow just when it's behind another, and its face's ash is thick and uneven" (
   seed: u32,
   shelf: Shelf,
   wood: Wood,
@@ -100,8 +100,14 @@ test "a pot has a shadow just when the ash that blows at its face is thick and u
       .map(at => (blown.get(at) else 0) * 40 / 100)
       .sorted()
     thickest = struck[struck.size - 1]
+    is_behind = all_squares().any(at => {
+      at.column < placed.corner.column
+        and placed.covers(Square { ..at, column: placed.corner.column })
+        and pots.any(other => other.covers(at))
+    })
+
     expect flow.exposure(placed, wood).has_shadow
-      == (pinches(thickest, shelf, wood) >= 12 and 3 * struck[0] <= thickest)
+      == (is_behind and pinches(thickest, shelf, wood) >= 12 and 3 * struck[0] <= thickest)
   }
 }
 

@@ -67,6 +67,14 @@ pub proof fn overlapping_is_sharing_a_square(a: Placed, b: Placed) {
   prove if a.overlaps(b) { a.covers(first_shared) and b.covers(first_shared) }
 }
 
+// `front` is nearer the fire, in at least one of the rows that `behind` stands in.
+pub spec fn is_in_front_of(front: Placed, behind: Placed) -> Bool {
+  front.corner.shelf == behind.corner.shelf
+    and front.corner.column < behind.corner.column
+    and front.corner.row < behind.corner.row + behind.rows()
+    and behind.corner.row < front.corner.row + front.rows()
+}
+
 pub type Misfit = too_tall(Placed) | overhangs(Placed) | collides(Placed, other: Placed)
 
 pub type Load { pub readonly pots: List<Placed> = [] }

@@ -118,6 +118,15 @@ test "a pot that covers part of a face can aim the flame at the rest" {
     == Exposure { heat: 1229, ash: 28 }
 }
 
+test "a cup in another row leaves no shadow on a pot, however it aims the flame" {
+  cup_spots = spots(:cup, :bottom)
+  for placed in spots(each(Form.dish, Form.bowl, Form.platter), :bottom) {
+    for cup in cup_spots.filter(spot => shared_rows(spot, placed) == 0) {
+      expect not exposure(placed, [cup]).has_shadow
+    }
+  }
+}
+
 test "on a crowded shelf, a wider pot in front can send the flame along a pot's side" {
   cup = bare(1, :cup, "M7")
   others =

@@ -1,10 +1,7 @@
 # Notes
 
 ## Open questions
-SPEC.md is a short brief. These are the readings that were chosen, and the owner may want others.
-
-- **Should a shadow need a pot in front?** It only needs uneven ash on the face. A cup at L5 aims the flame at one row of a platter at M7, which at `fire 11` earns 30% more for "a neighbor's shadow", though it's "with nothing in front". The alternative is a shadow only on a piece that's behind another.
-- **Should the notebook's table say that a pot was turned?** It gives just the square, and `notebook ashglass` or `notebook 1` gives the turn and the neighbors. A player who copies the square from the table may set the pot the other way.
+None.
 
 ## Rules that must always hold
 1. My pots fit their shelves, and no two of them overlap.
@@ -16,7 +13,7 @@ SPEC.md is a short brief. These are the readings that were chosen, and the owner
    - If they also stick out to neither side of it, setting them there never brings it more heat or ash.
    - If both of its sides are covered too, by pots or the side of the shelf, no flame or ash reaches it at all. It gets only the heat that soaks in.
 5. Every pot that I fire comes out with a description and a price, and my purse changes by just those prices, less the costs that I'm shown.
-6. My notebook never loses a firing, and what it records is enough to get the same finishes again.
+6. My notebook never loses a firing, and every firing in it, however old, still gives the same heat, ash and finishes when I repeat it.
 7. A command that's refused changes nothing.
 8. Losing the pottery never leaves me more coins or pots than keeping it would have.
 9. The pots that I make in one season, less those of them that I scrap in it, never come to more than 40 days' work.
@@ -33,10 +30,11 @@ The game's `guide` gives the numbers for forms, clays, coatings and wood.
 - Shelter is sure only where rule 4 says so. Any other pot in front may turn the flame onto the one behind it.
 - Flame doesn't pass over a short pot, between two corners or from one shelf to another. A walled-off shelf gets only the heat that soaks in, and no ash.
 - A piece is said to be "behind" the nearest pot in each of its rows, at any distance, and "partly behind" them if one of its rows has none.
-- A piece's worth is its form's value, scaled by its clay, its finish, its ring (85% if less than 35°C past maturing, 125% if less than 35°C short of slumping) and, on a success, a neighbor's shadow (130%), and rounded up. A shadow is uneven ash on the pot's face, and ash on its sides doesn't count. It changes the description and the price, but not the finish.
+- A piece's worth is its form's value, scaled by its clay, its finish, its ring (85% if less than 35°C past maturing, 125% if less than 35°C short of slumping) and, on a success, a neighbor's shadow (130%), and rounded up.
+- A shadow is uneven ash on the face of a piece that's "behind" or "partly behind" another. Ash on its sides doesn't count. It changes the description and the price, but not the finish. A firing in the notebook keeps the shadows and prices that it was given.
 - Each piece of a finish takes 6% off the next, counting this firing and the last, down to 40% of its worth. The price is rounded up. The best piece sells first, and of equals the one with the lowest number.
 - Each season has two orders, which lapse when it ends. The best piece that matches gets the bonus, which is 40 more than its form's value. `--seed` picks the orders of a new game, and is ignored for a saved one.
-- A success is any piece that's neither ruined nor dry. The notebook keeps the failures too.
+- A success is any piece that's neither ruined nor dry. The notebook keeps the failures too. Its table gives a turned piece's place as "H1 turned".
 - `stack` never moves a pot that's already placed, never walls off a shelf, and keeps pots from touching while it can.
 - `repeat` needs an empty kiln. It takes matching pots from the rack, and makes the rest.
 - The game prints no prompt. The end of input is the same as `quit`. If a move can't be saved, the game says so and exits with 1.

@@ -7,8 +7,8 @@ import ./kiln { Placed, Shelf, Square, last_column, row_count }
 pub const max_wood = 20
 pub type Wood = Int where 1 <= it <= max_wood
 
-// What reached a pot. Heat is in °C, and ash is in pinches. A pot has a shadow if part of its face
-// took ash and part was sheltered.
+// What reached a pot. Heat is in °C, and ash is in pinches. A pot has a shadow if it stood behind
+// another, and part of its face took ash while part was sheltered.
 pub data Exposure { heat: Int, ash: Int, has_shadow: Bool = false }
 
 // What enters one row when the shelves share the fire evenly.
@@ -50,14 +50,16 @@ fn catch_by_pot(stream: Stream, direction: Direction) -> Stream {
 
 // Where the flame went. It doesn't depend on the wood, which only sets how fierce it is.
 pub type Flow {
+  pots: List<Placed> = [],
   passed: Map<Square, Stream> = Map(),  // what went through each clear square
   caught: Map<Square, Stream> = Map(),  // what each square of a pot took
 }
 
 pub fn Flow.new(pots: [Placed]) -> Flow {
   claim is_caught_in_the_open(result.caught, pots) and stays_out_of_pots(result.passed, pots)
+  claim result.pots == pots
 
-  var flow = Flow {}
+  var flow = Flow { pots }
   routes = Shelf.all.map(shelf => draft.steps_to_chimney(pots, shelf))
   total = routes.sum(steps => openness(steps))
   for shelf in Shelf.all {
@@ -163,6 +165,10 @@ pub fn Flow.exposure(self, placed: Placed, wood: Wood) -> Exposure {
     any square, _ in @passed { is_at_face(square, placed) }
   }
 
+  claim if result.has_shadow {
+    any other in @pots { kiln.is_in_front_of(other, placed) }
+  }
+
   var total = Stream {}
   for square, stream in @caught {
     if placed.covers(square) { total.add(stream) }
@@ -175,7 +181,8 @@ pub fn Flow.exposure(self, placed: Placed, wood: Wood) -> Exposure {
 
   face = @ash_on_face(placed)
   thickest = face.max() else panic("a pot has a face")
-  has_shadow = pinches(thickest, shelf, wood) >= 12 and face.any(ash => ash * 3 <= thickest)
+  is_uneven = pinches(thickest, shelf, wood) >= 12 and face.any(ash => ash * 3 <= thickest)
+  has_shadow = is_uneven and not kiln.shields_by_row(placed, @pots).is_empty()
   Exposure { heat, ash: pinches(taken.ash, shelf, wood), has_shadow }
 }
 

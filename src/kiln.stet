@@ -67,6 +67,25 @@ pub proof fn overlapping_is_sharing_a_square(a: Placed, b: Placed) {
   prove if a.overlaps(b) { a.covers(first_shared) and b.covers(first_shared) }
 }
 
+// The nearest pot on the fire's side, for each of this pot's rows that has one.
+pub fn shields_by_row(placed: Placed, pots: [Placed]) -> List<Placed> {
+  claim if not result.is_empty() {
+    any other in pots { is_in_front_of(other, placed) }
+  }
+
+  var shields = List<Placed>()
+  for row in placed.corner.row..placed.corner.row + placed.rows() {
+    for column in reverse 1..placed.corner.column {
+      square = Square { shelf: placed.corner.shelf, row, column }
+      shield = pots.first_where(other => other.covers(square)) else continue
+      shields.push(shield)
+      break
+    }
+  }
+
+  shields
+}
+
 // `front` is nearer the fire, in at least one of the rows that `behind` stands in.
 pub spec fn is_in_front_of(front: Placed, behind: Placed) -> Bool {
   front.corner.shelf == behind.corner.shelf

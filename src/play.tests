@@ -304,7 +304,8 @@ test "a notebook that the first version saved still gives its finishes" {
   expect pieces[0].size == 15 and pieces[1] == pieces[0]
 }
 
-// One firing, and then a jar on the rack and a bowl in the kiln, saved before pots had an age.
+// One firing, and then a jar on the rack and a bowl in the kiln. It was saved before pots had an
+// age, and before a shadow needed a pot in front.
 const second_game: [u8] = embed "golden/second_version.json"
 
 test "in a game that was saved without ages, every pot is an earlier season's" {
@@ -340,6 +341,20 @@ test "a piece is paid for a shadow only if it's behind another" {
   reply = say(edit pottery, "{moves}; fire 11").words().list().join(" ")
   expect reply.contains("left its shadow") == has_shadow
   expect reply.contains(verdict) and reply.contains(conditions) and pottery.finances.purse == purse
+}
+
+test "an old firing keeps its stray shadow and its price, and repeats without them" {
+  var pottery = json.decode_saved<Pottery>(second_game)
+  expect not say(edit pottery, "lift all; repeat 1; fire 11").contains("shadow")
+  for fired in pottery.notebook {
+    pieces = fired.sales.map(sale => sale.piece)
+    expect pieces.map(piece => (piece.exposure.heat, piece.exposure.ash, piece.finish))
+      == [(1227, 29, :ashglass), (1217, 35, :ashglass)]
+  }
+
+  page = say(edit pottery, "notebook 1")
+  expect pottery.notebook.size == 2 and page.contains("134 coins") and page.contains("shadow")
+  expect say(edit pottery, "notebook ashglass").contains("platter, worth 134")
 }
 
 test "the order that status shows is paid once, and lapses with its season" {

@@ -1,7 +1,7 @@
 // Describes what comes out of the kiln.
 import ./draft
 import ./firing { Firing }
-import ./kiln { Placed, Square }
+import ./kiln { Placed }
 import ./market { Piece, Ring, Sale }
 import ./prose
 
@@ -55,26 +55,11 @@ pub fn conditions(piece: Piece, pots: [Placed]) -> Text {
 fn tell_shelter(placed: Placed, pots: [Placed]) -> Text {
   if not draft.draws(pots, placed.corner.shelf) { return "on a shelf that was walled off" }
 
-  by_row = shields_by_row(placed, pots)
+  by_row = kiln.shields_by_row(placed, pots)
   if by_row.is_empty() { return "with nothing in front" }
 
   names = Set.of(by_row.map(shield => prose.label(shield.pot))).keys()
   "{if by_row.size < placed.rows() { "partly behind" } else { "behind" }} {prose.series(names)}"
-}
-
-// The nearest pot on the fire's side, for each of this pot's rows that has one.
-fn shields_by_row(placed: Placed, pots: [Placed]) -> List<Placed> {
-  var shields = List<Placed>()
-  for row in placed.corner.row..placed.corner.row + placed.rows() {
-    for column in reverse 1..placed.corner.column {
-      square = Square { shelf: placed.corner.shelf, row, column }
-      shield = pots.first_where(other => other.covers(square)) else continue
-      shields.push(shield)
-      break
-    }
-  }
-
-  shields
 }
 
 fn accounts(firing: Firing) -> Text {

@@ -357,6 +357,19 @@ test "an old firing keeps its stray shadow and its price, and repeats without th
   expect say(edit pottery, "notebook ashglass").contains("platter, worth 134")
 }
 
+test "a piece that lands right at a limit gets that limit's finish" {
+  (moves, heat, ash, expected, price) = each(
+    ("make cup; place 1 M4; fire 9", 1183, 25, Finish.crusted, 0),
+    ("make cup tenmoku; place 1 A3; fire 13", 1299, 22, Finish.fused, 0),
+    ("make cup; make cup tenmoku; place 1 G1 2 G2; fire 13", 1260, 5, Finish.oilspot, 24),
+  )
+  var pottery = Pottery(1)
+  _ = say(edit pottery, moves)
+  sale = pottery.notebook[0].sales.last() else panic("nothing was fired")
+  expect sale.piece.exposure.heat == heat and sale.piece.exposure.ash == ash
+  expect sale.piece.finish == expected and sale.price == price
+}
+
 test "the order that status shows is paid once, and lapses with its season" {
   var pottery = Pottery(35)
   expect status(pottery).contains("one smoke cup (shino), for 48 extra.")

@@ -41,3 +41,62 @@ test "the hint for a finish names the coating that gives it" {
     }
   }
 }
+
+// The limits that players aim for, and that their notebooks rely on. They repeat the code's numbers
+// on purpose, so that one slip can't change both.
+
+table fault_of_clay(clay: Clay, heat: Int) -> Finish? {
+  :earthenware | 0..=999     => :underfired
+  :earthenware | 1000..=1170 => none
+  :stoneware   | 0..=1129    => :underfired
+  :stoneware   | 1130..=1310 => none
+  :porcelain   | 0..=1209    => :underfired
+  :porcelain   | 1210..=1340 => none
+  _            | _           => :slumped
+}
+
+table fault_of_ash(heat: Int, ash: Int) -> Finish? {
+  _        | 0..=24 => none
+  0..=1189 | _      => :crusted
+  _        | _      => none
+}
+
+table fault_of_coating(coating: Coating, heat_plus_ash: Int) -> Finish? {
+  :bare or :slip | _           => none
+  :amber         | 0..=1039    => :dry
+  :amber         | 1040..=1200 => none
+  :shino         | 0..=1159    => :dry
+  :shino         | 1160..=1390 => none
+  :tenmoku       | 0..=1179    => :dry
+  :tenmoku       | 1180..=1320 => none
+  :celadon       | 0..=1194    => :dry
+  :celadon       | 1195..=1335 => none
+  _              | _           => :fused
+}
+
+fn fine_finish(clay: Clay, coating: Coating, heat: Int, ash: Int) -> Finish {
+  clean_dusted_thick: [Finish; 3] = match coating {
+    :bare => [:plain, :sesame, if heat < 1290 { :ashglass } else { :dragonfly }]
+    :slip => [if heat < 1230 { :blush } else { :scarlet }, :toast, :moss]
+    :amber => [:honey, :tortoiseshell, :tortoiseshell]
+    :shino => [:snow, :ember, :smoke]
+    :tenmoku => [if heat < 1260 { :mirror } else { :oilspot }, :harefur, :teadust]
+    :celadon => [if clay == :porcelain { :sky } else { :jade }, :olive, :waterfall]
+  }
+
+  clean_dusted_thick[if ash < 8 { 0 } else if ash < 25 { 1 } else { 2 }]
+}
+
+test "every clay and coating keeps to its limits, to the degree and the pinch" {
+  clay = each(Clay.all)
+  coating = each(Coating.all)
+  for heat in 900..=1450 {
+    for ash in 0..=250 {
+      expected = fault_of_clay(clay, heat)
+        else fault_of_ash(heat, ash)
+        else fault_of_coating(coating, heat + ash)
+        else fine_finish(clay, coating, heat, ash)
+      expect (heat, ash, finish_of(clay, coating, heat, ash)) == (heat, ash, expected)
+    }
+  }
+}

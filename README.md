@@ -56,7 +56,8 @@ had an age still opens, and all of its unfired pots count as an earlier season's
   its coating. It's underfired or slumped exactly when that heat is outside its
   clay's range.
 - In any load, a pot whose face and sides are all against other pots, or the side of the shelf, gets
-  no ash, and only the heat that soaks in. One whose whole face is against other pots has no shadow.
+  no ash, and only the heat that soaks in. One whose whole face is against other pots has no shadow,
+  and nor has one with no pot in front of it.
 - Each price is exactly the one that NOTES.md gives, from the piece's worth, the demand left by this
   firing and the last, and the season's orders. A ruined piece fetches nothing, and any other fetches
   something. Before any bonus, a piece fetches from 40% to 100% of its worth, and a better piece of a
@@ -65,6 +66,11 @@ had an age still opens, and all of its unfired pots count as an earlier season's
   for just one pot, which is the best that matches.
 - A firing changes the purse by those prices, less wood, clay and coatings, and by the settlement
   that NOTES.md gives after every fourth firing. No other move changes the purse.
+- Whoever loses the pottery is left a tenant with no coins and no pots, which is never more than
+  anyone has who ends a year and keeps it. Any other firing leaves the rack as it was.
+- The pots made in a season, less those of them that were scrapped, never come to more than 40 days'
+  work. A firing starts a season of 40 days, which are spent or given back only as that season's pots
+  come and go. No move makes an older pot new.
 - Each firing is added to the notebook, and no move alters an earlier entry.
 - Whatever a command saves has the purse and the notebook that were read from the file, or those
   after one firing by these rules.
@@ -72,20 +78,25 @@ had an age still opens, and all of its unfired pots count as an earlier season's
   that it names. No two unfired pots share a number.
 - A move that's refused leaves the pottery as it was.
 
-The proofs are about moves that finish. They take the tables of sizes, values and costs as given, and
-also the short definitions of which squares a pot covers, and of being within the edges and headroom.
+The proofs are about moves that finish. They take the tables of sizes, days, values and costs as
+given, and also the short definitions of which squares a pot covers, and of being within the edges
+and headroom.
 
 ## What's only tested
 
-- The flame model: how much heat and ash reach a pot that isn't boxed in, and whether a face that's
-  open to the flame has a shadow, which adds to the piece's worth.
+- The flame model: how much heat and ash reach a pot that isn't boxed in, and whether an open face
+  with a pot somewhere in front of it has a shadow, which adds to the piece's worth.
 - Shelter for such a pot, as rule 4 of NOTES.md words it. Two pots on a shelf are tried in every form
   and position, with the other shelves empty and with them walled off. On crowded shelves, every form
   is tried in every position, but only among a sample of neighbors.
-- Which finish comes out within the clay's range, whether it's a fine one, dry, crusted or fused.
+- Which finish comes out within the clay's range, whether it's a fine one, dry, crusted or fused, and
+  the numbers of that range. Each clay and coating is compared with a second copy of the limits, at
+  every degree from 900°C to 1450°C and every pinch of ash up to 250.
 - What a pot's clay and coating cost.
 - That every order can be filled, and that orders change with the season.
-- That a repeated firing gives the same finishes, even from a notebook that the first version saved.
+- That a repeated firing gives the same heat, ash and finishes, even from a notebook that the first
+  version saved.
+- That a pot's age survives quitting, and that older saved games open with their records as they were.
 - That fair moves other than a firing are accepted, that no pot is lost on its way to the kiln, and
   that no move crashes or hangs.
 - Reading commands, and that each makes the move that was typed, so that only `fire` fires the kiln.

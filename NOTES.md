@@ -17,6 +17,9 @@ None.
 7. A command that's refused changes nothing.
 8. Losing the pottery never leaves me more coins or pots than keeping it would have.
 9. The pots that I make in one season, less those of them that I scrap in it, never come to more than 40 days' work.
+10. A forecast is never wrong. If I fire that load with that wood, each piece's heat and ash are within its ranges, and its finish is among its outcomes.
+11. A forecast never names a fine finish that isn't in my notebook.
+12. Asking for a forecast changes nothing in my game.
 
 ## Other rules that a player would notice
 The game's `guide` gives the numbers for forms, clays, coatings and wood.
@@ -36,5 +39,10 @@ The game's `guide` gives the numbers for forms, clays, coatings and wood.
 - Each season has two orders, which lapse when it ends. The best piece that matches gets the bonus, which is 40 more than its form's value. `--seed` picks the orders of a new game, and is ignored for a saved one.
 - A success is any piece that's neither ruined nor dry. The notebook keeps the failures too. Its table gives a turned piece's place as "H1 turned".
 - `stack` never moves a pot that's already placed, never walls off a shelf, and keeps pots from touching while it can.
+- A forecast's range is the band that holds what the pot would really get. Heat bands are 50 degrees wide, or 10 if the notebook has any piece of that clay and coating together, and start at multiples of their width. Ash bands are 0-7, 8-24, 25-49, and so on by 25.
+- A forecast gives exact figures if some firing in the notebook had the same wood and the same layout in the whole kiln. Layouts are compared pot for pot, by form and squares covered, so two dishes side by side aren't the same as two turned ones on the same four squares.
+- A forecast's outcomes are just the finishes that the clay and coating get somewhere in the ranges shown, alphabetically. Dry and the ruins are always named, and a fine finish only if some piece in the notebook, of any clay, has had it. The rest are one "something new", which comes last. A pot is SAFE if all of them are fine, DOOMED if none is, and otherwise RISKY.
+- `forecast` alone gives the tally for each amount of wood at which some pot isn't doomed, or else says that no amount will do.
+- In both forms of `forecast`, an empty kiln or a choked load gets just one line, and the warnings for walled-off shelves end any other reply, even "No amount of wood will do". Pots on the rack are left out. The whole notebook counts, even from before the pottery was lost.
 - `repeat` needs an empty kiln. It takes matching pots from the rack, and makes the rest.
 - The game prints no prompt. The end of input is the same as `quit`. If a move can't be saved, the game says so and exits with 1.

@@ -22,7 +22,15 @@ pub type Action =
   | repeat(firing: Count)
 
 // A command that only looks.
-pub type Query = help | guide | status | kiln | notebook | finish_page(Finish) | firing_page(Count)
+pub type Query =
+  | help
+  | guide
+  | status
+  | kiln
+  | forecast(Wood)
+  | notebook
+  | finish_page(Finish)
+  | firing_page(Count)
 
 pub type Command = act(Action) | ask(Query) | quit
 
@@ -34,6 +42,7 @@ pub table Verb | usage: Str                      | purpose: Str {
   stack        | "stack"                         | "have the apprentice load whatever is on the rack"
   lift         | "lift 1 2"                      | "take pots out of the kiln (or: lift all)"
   kiln         | "kiln"                          | "see the shelves, and where flame would go"
+  forecast     | "forecast 10"                   | "see what's in danger"
   fire         | "fire 10"                       | "burn 1 to {max_wood} stacks of wood, and unload"
   status       | "status"                        | "see your purse, your rack and the orders"
   notebook     | "notebook"                      | "see your successes (or: notebook 3, notebook jade)"
@@ -64,7 +73,8 @@ fn parse_rest(verb: Verb, words: [Str]) -> Command? {
     :place => :act(:place(try parse_moves(words)))
     :lift if words is ["all"] => :act(:lift_all)
     :lift => :act(:lift(try parse_numbers(words)))
-    :fire if words is [stacks] => :act(:fire(try Wood.of(try stacks.to_int())))
+    :fire if words is [stacks] => :act(:fire(try parse_wood(stacks)))
+    :forecast if words is [stacks] => :ask(:forecast(try parse_wood(stacks)))
     :stack if words.is_empty() => :act(:stack)
     :kiln if words.is_empty() => :ask(:kiln)
     :status if words.is_empty() => :ask(:status)
@@ -77,7 +87,7 @@ fn parse_rest(verb: Verb, words: [Str]) -> Command? {
     :guide => :ask(:guide)
     :help => :ask(:help)
     :quit if words.is_empty() => :quit
-    :stack | :fire | :kiln | :status | :notebook | :repeat | :quit => none
+    :stack | :fire | :forecast | :kiln | :status | :notebook | :repeat | :quit => none
   }
 }
 
@@ -109,6 +119,8 @@ fn parse_batch(words: [Str]) -> Batch? {
 fn parse_form(word: Str) -> Form? {
   Form.from_name(word.trim_suffix("s")) else Form.from_name(word.trim_suffix("es"))
 }
+
+fn parse_wood(word: Str) -> Wood? { Wood.of(try word.to_int()) }
 
 fn parse_number(word: Str) -> Number? { Number.of(try word.to_int()) }
 

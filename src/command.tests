@@ -38,6 +38,10 @@ test "a line that's only partly understood is refused" {
     "fire 0",
     "fire 21",
     "fire 1 0",
+    "forecast 0",
+    "forecast 21",
+    "forecast lots",
+    "forecast 10 stacks",
     "quit smoking",
   )
   expect parse(line) fails Mistake.misused(_)

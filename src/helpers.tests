@@ -1,8 +1,11 @@
-// Short ways for tests to build pots and loads.
+// Short ways for tests to build pots and loads, and to play.
 import random
+import ./command
 import ./draft
 import ./kiln { Load, Placed, Shelf, Square, last_column, row_count }
+import ./play
 import ./pots { Form, Number, Pot }
+import ./pottery { Pottery }
 
 pub fn square(name: Str) -> Square { Square.from_name(name) else panic("no square {name}") }
 
@@ -39,4 +42,18 @@ pub fn crowd(edit rng: random.Rng, pots: [Placed], shelf: Shelf) -> List<Placed>
   }
 
   load.pots
+}
+
+// Runs these lines, and returns the reply to the last.
+pub fn say(edit pottery: Pottery, lines: Str) -> Text {
+  var reply = ""
+  for line in lines.split(';') {
+    reply = match command.parse(line) {
+      :act(action) => play.act(edit pottery, action) catch refused { refused.reason }
+      :ask(query) => play.answer(pottery, query)
+      :quit => ""
+    }
+  }
+
+  reply
 }

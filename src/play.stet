@@ -6,6 +6,7 @@ import ./drawing
 import ./finish { Finish }
 import ./firing { Unfit }
 import ./flame { Wood }
+import ./forecast
 import ./guide
 import ./kiln { Misfit, Shelf }
 import ./market
@@ -147,6 +148,7 @@ pub fn answer(pottery: Pottery, query: Query) -> Text {
     :help => guide.help()
     :guide => guide.craft()
     :status => status(pottery)
+    :forecast(wood) => forecast.report(pottery.load, wood, pottery.notebook)
     :notebook => notebook.overview(pottery.notebook)
     :finish_page(finish) => notebook.finish_page(pottery.notebook, finish)
     :firing_page(number) => {

@@ -1,23 +1,9 @@
 import json
 import random
 import ./draft
-import ./helpers { load_of }
+import ./helpers { load_of, say }
 import ./kiln { Placed }
 import ./pots { Form }
-
-// Runs these lines, and returns the reply to the last.
-fn say(edit pottery: Pottery, lines: Str) -> Text {
-  var reply = ""
-  for line in lines.split(';') {
-    reply = match command.parse(line) {
-      :act(action) => act(edit pottery, action) catch refused { refused.reason }
-      :ask(query) => answer(pottery, query)
-      :quit => ""
-    }
-  }
-
-  reply
-}
 
 test "a command that fails partway does nothing, and says why" {
   var pottery = Pottery(1)

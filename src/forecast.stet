@@ -29,7 +29,9 @@ fn entry(ahead: Outlook) -> Text {
     + "    {ahead.verdict.name.upper_ascii()}: {outcomes.join(", ")}\n"
 }
 
-fn figures(band: Band) -> Text { "{band.low}-{band.high}" }
+fn figures(band: Band) -> Text {
+  if band.low == band.high { "{band.low}" } else { "{band.low}-{band.high}" }
+}
 
 fn tally(outlooks: [Outlook], wood: Wood) -> Text {
   counts = outlook.Verdict.all.map(verdict => {

@@ -1,4 +1,6 @@
+import json
 import ./helpers { say }
+import ./market { Piece }
 import ./pottery { Pottery }
 
 // The reply to the last of these lines, in a new game.
@@ -99,4 +101,127 @@ test "the rack is left out, and the warnings for walled-off shelves come last" {
 
     """)
   expect reply_to("{three_walls}; lift 13; forecast 12") == expected + two_warnings
+}
+
+test "even a ruined piece narrows the heat for its clay and coating, in any form" {
+  var pottery = Pottery(1)
+  _ = say(edit pottery, "make cup shino; make cup tenmoku; place 1 H1 2 A1; fire 14")
+  _ = say(edit pottery, "make bottle shino; make bottle porcelain shino; make bottle tenmoku")
+  expect say(edit pottery, "place 1 F1 2 J1 3 H5; forecast 10") == """
+     1  shino stoneware bottle at F1: 1240-1249°C, ash 25-49
+        SAFE: something new
+     2  shino porcelain bottle at J1: 1200-1249°C, ash 25-49
+        RISKY: underfired, something new
+     3  tenmoku stoneware bottle at H5: 1210-1219°C, ash 8-24
+        SAFE: something new
+    Wood 10: 2 safe, 1 risky, 0 doomed.
+
+    """
+  expect say(edit pottery, "forecast 14") == """
+     1  shino stoneware bottle at F1: 1320-1329°C, ash 25-49
+        DOOMED: slumped
+     2  shino porcelain bottle at J1: 1300-1349°C, ash 25-49
+        RISKY: slumped, something new
+     3  tenmoku stoneware bottle at H5: 1290-1299°C, ash 25-49
+        RISKY: fused, something new
+    Wood 14: 0 safe, 2 risky, 1 doomed.
+
+    """
+}
+
+test "a clay and a coating that were only fired apart narrow nothing" {
+  earlier = "make cup shino; make cup porcelain; place 1 A1 2 F1; fire 10"
+  expect reply_to("{earlier}; make bottle porcelain shino; place 1 J1; forecast 10")
+    .contains("1200-1249°C")
+}
+
+test "figures are exact for the same wood and layout, whatever the coatings and numbers" {
+  var pottery = Pottery(1)
+  _ = say(edit pottery, "{three_cups}; fire 10; repeat 1; coat 2 celadon; place 1 H6 turned 3 H1")
+  expect say(edit pottery, "forecast 10") == """
+     1  shino stoneware cup at H6 turned: 1180°C, ash 9
+        SAFE: ember
+     2  celadon stoneware cup at H2: 1200°C, ash 4
+        SAFE: something new
+     3  shino stoneware cup at H1: 1264°C, ash 40
+        SAFE: smoke
+    Wood 10: 3 safe, 0 risky, 0 doomed.
+
+    """
+  expect say(edit pottery, "forecast 11") == """
+     1  shino stoneware cup at H6 turned: 1200-1209°C, ash 8-24
+        SAFE: ember
+     2  celadon stoneware cup at H2: 1200-1249°C, ash 0-7
+        SAFE: something new
+     3  shino stoneware cup at H1: 1280-1289°C, ash 25-49
+        SAFE: smoke
+    Wood 11: 3 safe, 0 risky, 0 doomed.
+
+    """
+  expect say(edit pottery, "lift 1; forecast 10") == """
+     2  celadon stoneware cup at H2: 1200-1249°C, ash 0-7
+        SAFE: something new
+     3  shino stoneware cup at H1: 1260-1269°C, ash 25-49
+        SAFE: smoke
+    Wood 10: 2 safe, 0 risky, 0 doomed.
+
+    """
+}
+
+const second_dish = "make dish; place 1 H1 turned; fire 11; make dish"
+
+test "a turn that covers other squares is another layout" {
+  expect reply_to("{second_dish}; place 1 H1; forecast 11") == """
+     1  bare stoneware dish at H1: 1290-1299°C, ash 50-74
+        SAFE: something new
+    Wood 11: 1 safe, 0 risky, 0 doomed.
+
+    """
+  expect reply_to("{second_dish}; place 1 H1 turned; forecast 11") == """
+     1  bare stoneware dish at H1 turned: 1283°C, ash 32
+        SAFE: ashglass
+    Wood 11: 1 safe, 0 risky, 0 doomed.
+
+    """
+}
+
+test "layouts are compared pot for pot, on every shelf" {
+  (change, is_exact) = each(
+    ("place 3 K1 turned 1 F3 2 F4", true),
+    ("place 1 F4 2 F3", true),
+    ("place 1 F3 turned 2 G3 turned", false),
+    ("scrap 3; make jar; place 3 K1", false),
+    ("make cup; place 4 A8", false),
+    ("lift 3", false),
+    ("place 3 A1", false),
+  )
+  earlier = "make 2 dishes; make bowl; place 1 F3 2 F4 3 K1; fire 10"
+  reply = reply_to("{earlier}; repeat 1; {change}; forecast 10")
+  expect reply.contains("°C") and reply.contains("-") != is_exact
+}
+
+test "the wood and the layout have to come from one firing" {
+  earlier = "make cup; place 1 A1; fire 10; make cup; place 1 H1; fire 11"
+  expect reply_to("{earlier}; repeat 2; forecast 10").contains("1260-1269°C, ash 25-49")
+}
+
+test "firings from before the pottery was lost still count" {
+  var pottery = Pottery(1)
+  _ = say(edit pottery, "{three_cups}; fire 10")
+  for _ in 0..2 { _ = say(edit pottery, "make cup; place 1 A1; fire 1") }
+  expect say(edit pottery, "make cup; place 1 A1; fire 1").contains("LOST")
+  expect say(edit pottery, "repeat 1; forecast 10").contains("1264°C, ash 40\n    SAFE: smoke\n")
+}
+
+const old_games = embed "golden/"
+
+test "firings that an older version saved still count" {
+  var pottery = json.decode_saved<Pottery>(old_games[each(0..old_games.size)].1)
+  fired = copy pottery.notebook[0]
+  reply = say(edit pottery, "lift all; repeat 1; forecast {fired.wood}")
+  for sale in fired.sales {
+    Piece { exposure, finish, .. } = sale.piece
+    verdict = if finish.is_success() { "SAFE" } else { "DOOMED" }
+    expect reply.contains(": {exposure.heat}°C, ash {exposure.ash}\n    {verdict}: {finish.name}\n")
+  }
 }

@@ -1,11 +1,11 @@
 // What a potter can tell about a load before it's fired.
 import ./finish { Finish, dusted_ash, finish_of, thick_ash }
 import ./firing { Firing }
-import ./flame { Flow, Wood }
-import ./kiln { Load, Placed }
-import ./pots { Pot }
+import ./flame { Exposure, Flow, Wood }
+import ./kiln { Load, Placed, Square }
+import ./pots { Clay, Coating, Form, Pot }
 
-// Both ends are included.
+// Both ends are included, so an exact figure is a band whose ends are the same.
 pub data Band { low: Int, high: Int }
 
 pub type Verdict = safe | risky | doomed
@@ -24,11 +24,46 @@ pub data Outlook {
 // An outlook for each pot, in the load's order.
 pub fn foresee(load: Load, wood: Wood, notebook: [Firing]) -> List<Outlook> {
   flow = Flow(load.pots)
-  seen = finishes_in(notebook)
+  known = experience_of(notebook)
+  is_exact = notebook.any(fired => fired.wood == wood and layout(fired.load()) == layout(load.pots))
   load.pots.map(placed => {
-    exposure = flow.exposure(placed, wood)
-    judge(placed, band_of(exposure.heat, 50), ash_band(exposure.ash), seen)
+    Exposure { heat, ash, .. } = flow.exposure(placed, wood)
+    if is_exact {
+      return judge(placed, band_of(heat, 1), band_of(ash, 1), known.finishes)
+    }
+
+    is_familiar = known.pairings.has((placed.pot.clay, placed.pot.coating))
+    heat_band = band_of(heat, if is_familiar { 10 } else { 50 })
+    judge(placed, heat_band, ash_band(ash), known.finishes)
   })
+}
+
+// What the notebook's pieces were made of, and how they came out.
+data Experience { pairings: Set<(Clay, Coating)> = Set(), finishes: Set<Finish> = Set() }
+
+fn experience_of(notebook: [Firing]) -> Experience {
+  var known = Experience {}
+  for fired in notebook {
+    for sale in fired.sales {
+      pot = sale.piece.placed.pot
+      known.pairings.add((pot.clay, pot.coating))
+      known.finishes.add(sale.piece.finish)
+    }
+  }
+
+  known
+}
+
+// It has rows and columns in place of a turn, since turning a square pot changes nothing.
+data Footprint { form: Form, corner: Square, rows: Int, columns: Int }
+
+fn layout(pots: [Placed]) -> Set<Footprint> {
+  Set.of(pots.map(placed => Footprint {
+    form: placed.pot.form,
+    corner: placed.corner,
+    rows: placed.rows(),
+    columns: placed.columns(),
+  }))
 }
 
 // The band that holds the value, of those that start at multiples of their width.
@@ -71,13 +106,4 @@ fn finishes_within(pot: Pot, heat: Band, ash: Band) -> List<Finish> {
 fn verdict_on(possible: [Finish]) -> Verdict {
   if possible.all(finish => finish.is_success()) { return :safe }
   if possible.any(finish => finish.is_success()) { :risky } else { :doomed }
-}
-
-fn finishes_in(notebook: [Firing]) -> Set<Finish> {
-  var seen = Set<Finish>()
-  for fired in notebook {
-    for sale in fired.sales { seen.add(sale.piece.finish) }
-  }
-
-  seen
 }

@@ -27,7 +27,7 @@ pub type Query =
   | guide
   | status
   | kiln
-  | forecast(Wood)
+  | forecast(Wood?)
   | notebook
   | finish_page(Finish)
   | firing_page(Count)
@@ -42,7 +42,7 @@ pub table Verb | usage: Str                      | purpose: Str {
   stack        | "stack"                         | "have the apprentice load whatever is on the rack"
   lift         | "lift 1 2"                      | "take pots out of the kiln (or: lift all)"
   kiln         | "kiln"                          | "see the shelves, and where flame would go"
-  forecast     | "forecast 10"                   | "see what's in danger"
+  forecast     | "forecast 10"                   | "see the risks with 1 to {max_wood} stacks (or: forecast)"
   fire         | "fire 10"                       | "burn 1 to {max_wood} stacks of wood, and unload"
   status       | "status"                        | "see your purse, your rack and the orders"
   notebook     | "notebook"                      | "see your successes (or: notebook 3, notebook jade)"
@@ -74,6 +74,7 @@ fn parse_rest(verb: Verb, words: [Str]) -> Command? {
     :lift if words is ["all"] => :act(:lift_all)
     :lift => :act(:lift(try parse_numbers(words)))
     :fire if words is [stacks] => :act(:fire(try parse_wood(stacks)))
+    :forecast if words.is_empty() => :ask(:forecast(none))
     :forecast if words is [stacks] => :ask(:forecast(try parse_wood(stacks)))
     :stack if words.is_empty() => :act(:stack)
     :kiln if words.is_empty() => :ask(:kiln)

@@ -1,17 +1,36 @@
 // Words what can be told about a load before it's fired.
 import ./drawing
-import ./firing { Firing }
-import ./flame { Wood }
+import ./firing { Firing, Unfit }
+import ./flame { Wood, max_wood }
 import ./kiln { Load }
 import ./outlook { Band, Outlook, foresee }
 import ./prose
 
-pub fn report(load: Load, wood: Wood, notebook: [Firing]) -> Text {
-  match firing.unfit(load) {
-    some(:empty) => "The kiln is empty.\n"
-    some(:choked) => "{drawing.choked_warning}\n"
-    none => pot_by_pot(load, wood, notebook) + drawing.draft_warning(load.pots)
+// With no amount of wood, it compares them all.
+pub fn report(load: Load, wood: Wood?, notebook: [Firing]) -> Text {
+  if firing.unfit(load) is some(unfit) { return explain_unfit(unfit) }
+
+  text = match wood {
+    some(stacks) => pot_by_pot(load, stacks, notebook)
+    none => wood_by_wood(load, notebook)
   }
+
+  text + drawing.draft_warning(load.pots)
+}
+
+table explain_unfit(unfit: Unfit) -> Text {
+  :empty  => "The kiln is empty.\n"
+  :choked => "{drawing.choked_warning}\n"
+}
+
+fn wood_by_wood(load: Load, notebook: [Firing]) -> Text {
+  var text = ""
+  for wood in 1..=max_wood {
+    outlooks = foresee(load, wood, notebook)
+    if outlooks.any(ahead => ahead.verdict != :doomed) { text.add(tally(outlooks, wood)) }
+  }
+
+  if text.is_empty() { "No amount of wood will do for this load.\n" } else { text }
 }
 
 fn pot_by_pot(load: Load, wood: Wood, notebook: [Firing]) -> Text {

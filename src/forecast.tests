@@ -70,7 +70,7 @@ const three_walls = "make 15 cups; place 1 A4 2 B4 3 C4 4 D4 5 E4 6 F4 7 G4 8 H4
   + "11 K4 12 L4 13 M4 14 N4 15 O4"
 
 test "an empty kiln or a choked load gets just one line" {
-  asking = "forecast 10"
+  asking = each("forecast 10", "forecast")
   expect reply_to(asking) == "The kiln is empty.\n"
   expect reply_to("make cup; {asking}") == "The kiln is empty.\n"
   expect reply_to("{three_walls}; {asking}")
@@ -224,4 +224,47 @@ test "firings that an older version saved still count" {
     verdict = if finish.is_success() { "SAFE" } else { "DOOMED" }
     expect reply.contains(": {exposure.heat}°C, ash {exposure.ash}\n    {verdict}: {finish.name}\n")
   }
+}
+
+test "with no amount, it tallies each one at which some pot isn't doomed" {
+  expect reply_to("{mixed_load}; forecast") == """
+    Wood 5: 0 safe, 1 risky, 4 doomed.
+    Wood 6: 1 safe, 0 risky, 4 doomed.
+    Wood 7: 1 safe, 2 risky, 2 doomed.
+    Wood 8: 0 safe, 4 risky, 1 doomed.
+    Wood 9: 3 safe, 1 risky, 1 doomed.
+    Wood 10: 2 safe, 2 risky, 1 doomed.
+    Wood 11: 2 safe, 2 risky, 1 doomed.
+    Wood 12: 2 safe, 2 risky, 1 doomed.
+    Wood 13: 1 safe, 2 risky, 2 doomed.
+    Wood 14: 1 safe, 2 risky, 2 doomed.
+    Wood 15: 1 safe, 2 risky, 2 doomed.
+    Wood 16: 1 safe, 0 risky, 4 doomed.
+    Wood 17: 1 safe, 0 risky, 4 doomed.
+    Wood 18: 0 safe, 1 risky, 4 doomed.
+    Wood 19: 0 safe, 1 risky, 4 doomed.
+    Wood 20: 0 safe, 1 risky, 4 doomed.
+
+    """
+}
+
+test "the tallies are as sharp as the notebook allows" {
+  expect reply_to("{second_dish}; place 1 H1 turned; forecast") == """
+    Wood 7: 1 safe, 0 risky, 0 doomed.
+    Wood 8: 1 safe, 0 risky, 0 doomed.
+    Wood 9: 1 safe, 0 risky, 0 doomed.
+    Wood 10: 1 safe, 0 risky, 0 doomed.
+    Wood 11: 1 safe, 0 risky, 0 doomed.
+    Wood 12: 1 safe, 0 risky, 0 doomed.
+
+    """
+}
+
+test "it says when no amount will do, and still warns of walled-off shelves" {
+  hopeless = "No amount of wood will do for this load.\n"
+  expect reply_to("{hopeless_cup}; forecast") == hopeless
+
+  all_amber = three_walls.replace("15 cups", "15 cups porcelain amber")
+  expect reply_to("{all_amber}; lift 13; forecast") == hopeless + two_warnings
+  expect reply_to("{three_walls}; lift 13; forecast").ends_with(" doomed.\n{two_warnings}")
 }

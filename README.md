@@ -13,6 +13,7 @@ Here are three cups with one glaze, which come out three ways:
 
     make 3 cups shino
     place 1 H1 2 H2 3 H6
+    forecast 10
     fire 10
 
 `place` draws the shelf from above, with the fire on the left and the flame's path in arrows:
@@ -23,6 +24,16 @@ Here are three cups with one glaze, which come out three ways:
      H |[ 1][ 2]  .   .   > [ 3]  .   . |
      I | >>> >>  >>  >>  >>  >>  >>  >> |
      J | >>  >>  >>  >>  >>  >>  >>  >> |
+
+`forecast` shows what's in danger, while you can still move it:
+
+     1  shino stoneware cup at H1: 1250-1299°C, ash 25-49
+        SAFE: something new
+     2  shino stoneware cup at H2: 1200-1249°C, ash 0-7
+        SAFE: something new
+     3  shino stoneware cup at H6: 1150-1199°C, ash 8-24
+        RISKY: dry, something new
+    Wood 10: 2 safe, 1 risky, 0 doomed.
 
 `fire` unloads the kiln:
 
@@ -44,6 +55,21 @@ earlier firing again.
 
 `scrap` gives days back only for a pot that was made this season. A game that was saved before pots
 had an age still opens, and all of its unfired pots count as an earlier season's.
+
+## Forecasts
+
+`forecast 10` gives each pot's range of heat and ash with 10 stacks, and every finish that it could
+get in those ranges. A pot is SAFE if all of them are fine, DOOMED if none is, and otherwise RISKY.
+Dry isn't fine. `forecast` alone gives just the tally, for each amount of wood at which some pot
+isn't doomed. Forecasts are free and unlimited, and `fire` still fires doomed pots.
+
+They sharpen as your notebook fills:
+
+- Heat is given to within 50 degrees at first, and to within 10 once you've fired that clay and
+  coating together, in any form, even if the piece was ruined.
+- Heat and ash are exact once you've fired the same forms on the same squares, throughout the kiln,
+  with the same wood. Their clays and coatings don't matter.
+- A fine finish is only "something new" until some piece of yours has had it.
 
 ## What's proved
 

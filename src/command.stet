@@ -42,7 +42,7 @@ pub table Verb | usage: Str                      | purpose: Str {
   stack        | "stack"                         | "have the apprentice load whatever is on the rack"
   lift         | "lift 1 2"                      | "take pots out of the kiln (or: lift all)"
   kiln         | "kiln"                          | "see the shelves, and where flame would go"
-  forecast     | "forecast 10"                   | "see the risks with 1 to {max_wood} stacks (or: forecast)"
+  forecast     | "forecast 10"                   | "show the risks of 1 to {max_wood} stacks (or: forecast)"
   fire         | "fire 10"                       | "burn 1 to {max_wood} stacks of wood, and unload"
   status       | "status"                        | "see your purse, your rack and the orders"
   notebook     | "notebook"                      | "see your successes (or: notebook 3, notebook jade)"

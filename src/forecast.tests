@@ -1,4 +1,5 @@
 import json
+import ./guide
 import ./helpers { say }
 import ./market { Piece }
 import ./pottery { Pottery }
@@ -267,4 +268,9 @@ test "it says when no amount will do, and still warns of walled-off shelves" {
   all_amber = three_walls.replace("15 cups", "15 cups porcelain amber")
   expect reply_to("{all_amber}; lift 13; forecast") == hopeless + two_warnings
   expect reply_to("{three_walls}; lift 13; forecast").ends_with(" doomed.\n{two_warnings}")
+}
+
+test "the help and the guide explain the command, and how it sharpens" {
+  page = each(guide.help(), guide.craft()).replace("\n", " ")
+  expect page.contains("forecast 10") and page.contains("Forecasts sharpen as your notebook fills")
 }

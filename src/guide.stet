@@ -3,6 +3,7 @@ import unicode
 import ./command { Verb }
 import ./finish { ash_melts, dusted_ash, melt_of, thick_ash }
 import ./firing { wood_price }
+import ./outlook { narrow_degrees, wide_degrees }
 import ./pots { Clay, Coating, Form }
 import ./prose
 import ./year { rent }
@@ -14,12 +15,19 @@ pub fn welcome() -> Text {
         + "the fire takes the flame and ash, and shelters what stands behind it. For a first try:"
     )
     + "\n  make 3 cups shino\n  place 1 H1 2 H2 3 H6\n"
-    + "  make 2 jars\n  make 4 bowls slip\n  make 3 teapots tenmoku\n  stack\n  fire 10\n\n"
+    + "  make 2 jars\n  make 4 bowls slip\n  make 3 teapots tenmoku\n"
+    + "  stack\n  forecast 10\n  fire 10\n\n"
     + "Type help for commands, or guide for the craft.\n"
 }
 
 pub fn help() -> Text {
   unicode.format_table(Verb.all.map(verb => ["{verb.usage}", "{verb.purpose}"]), [:left, :left])
+    + "\n"
+    + prose.paragraph(
+      "A forecast with no amount compares them all. Forecasts sharpen as your notebook fills: for "
+        + "a clay and coating that you've fired together, and for a load that you fire again "
+        + "with the same wood."
+    )
 }
 
 pub fn craft() -> Text { [forms(), clays(), coatings(), lore()].join("\n") }
@@ -84,6 +92,14 @@ fn lore() -> Text {
     "A pot is dusted by {dusted_ash} pinches of ash, and thick with it at {thick_ash}. Thick ash is only "
       + "a crust below {ash_melts}°C. Each pinch makes a glaze melt and run one degree sooner. Clay "
       + "rings best just short of slumping. Buyers tire of a finish, so vary your load.",
+    "To see what's in danger while you can still move it, type forecast 10. It gives each pot's "
+      + "range of heat and ash with that wood, and the finishes that it could get there. A pot is SAFE "
+      + "if all of them are fine, DOOMED if none is, and otherwise RISKY. Dry isn't fine. Type forecast "
+      + "alone to compare amounts of wood. Forecasts are free, and never wrong.",
+    "Forecasts sharpen as your notebook fills. Heat is given to within {wide_degrees} degrees, or {narrow_degrees} once "
+      + "you've fired that clay and coating together. Figures are exact once you've fired the same forms "
+      + "on the same squares, throughout the kiln, with the same wood. A fine finish is only "
+      + "\"something new\" until you've had it.",
     "A tenant owes {rent} coins of rent after winter. If you can't pay it, or end a year in debt as "
       + "the owner, you lose the pottery and your rack with it. You start again as a tenant with 0 "
       + "coins, and keep only your notebook.",

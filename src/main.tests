@@ -16,7 +16,8 @@ test "the welcome's first try shows three finishes of one glaze, and makes a pro
     suggested = guide.welcome().lines().filter(line => line.starts_with("  "))
     printed = session(suggested.join("\n"))
     expect ["SMOKE", "SNOW", "EMBER"].all(finish => printed.contains(finish))
-    expect printed.contains("a profit of")
+    expect printed.contains("  stack\n  forecast 10\n  fire 10\n")
+    expect printed.contains("\nWood 10: ") and printed.contains("a profit of")
   })
 }
 
@@ -25,6 +26,20 @@ test "nonsense is answered, and nothing is read after quit" with scenarios {
     printed = session(concat([[0xff, '\n'], "\nfire lots\nquit\nmake cup\n"]))
     expect printed.contains("That isn't a command") and printed.contains("like this: fire 10")
     expect not printed.contains("Made")
+  })
+}
+
+test "forecasts, good or bad, change nothing that's saved or printed later" with scenarios {
+  with_game(() => {
+    _ = session("make 3 cups shino\nplace 1 H1 2 H2 3 H6\n")
+    saved = read_file("pottery.json") else panic("not saved")
+    asked = session("forecast 10\nforecast\nforecast 21\n")
+    expect asked.count("Wood 10: 2 safe") == 2 and asked.contains("like this: forecast 10\n")
+    expect read_file("pottery.json") == saved
+
+    (_, some(unasked)) = session("fire 10\n").cut_text("You burn") else panic("not fired")
+    write_file("pottery.json", saved)
+    expect session("forecast 10\nforecast\nfire 10\n").ends_with(unasked)
   })
 }
 

@@ -8,6 +8,10 @@ import ./pots { Clay, Coating, Form, Pot }
 // Both ends are included, so an exact figure is a band whose ends are the same.
 pub data Band { low: Int, high: Int }
 
+// How wide a band of heat is, before and after a clay and coating have been fired together.
+pub const wide_degrees = 50
+pub const narrow_degrees = 10
+
 pub type Verdict = safe | risky | doomed
 
 // `named` has the finishes that the pot might get, apart from the fine ones that the potter has
@@ -33,7 +37,7 @@ pub fn foresee(load: Load, wood: Wood, notebook: [Firing]) -> List<Outlook> {
     }
 
     is_familiar = known.pairings.has((placed.pot.clay, placed.pot.coating))
-    heat_band = band_of(heat, if is_familiar { 10 } else { 50 })
+    heat_band = band_of(heat, if is_familiar { narrow_degrees } else { wide_degrees })
     judge(placed, heat_band, ash_band(ash), known.finishes)
   })
 }

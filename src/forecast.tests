@@ -1,7 +1,12 @@
 import json
+import random
+import ./finish { Finish, finish_of }
+import ./flame { Exposure }
 import ./guide
 import ./helpers { say }
+import ./kiln { Placed, Shelf, Square }
 import ./market { Piece }
+import ./pots { Clay, Coating, Form, Pot }
 import ./pottery { Pottery }
 
 // The reply to the last of these lines, in a new game.
@@ -273,4 +278,122 @@ test "it says when no amount will do, and still warns of walled-off shelves" {
 test "the help and the guide explain the command, and how it sharpens" {
   page = each(guide.help(), guide.craft()).replace("\n", " ")
   expect page.contains("forecast 10") and page.contains("Forecasts sharpen as your notebook fills")
+}
+
+// A slow model, written from the rules' words. It fires the load to see what each pot would get,
+// and shares no code with the forecast.
+
+fn covered_squares(placed: Placed) -> Text {
+  var text = "{placed.pot.form.name}"
+  for row in 0..5 {
+    for column in 1..=8 {
+      square = Square { shelf: placed.corner.shelf, row, column }
+      if placed.covers(square) { text.add(" {square.name()}") }
+    }
+  }
+
+  text
+}
+
+fn plan_of(fired: Firing) -> List<Text> {
+  fired.load().map(placed => covered_squares(placed)).sorted()
+}
+
+fn model_ranges(piece: Piece, earlier: [Piece], is_exact: Bool) -> (Int, Int, Int, Int) {
+  Exposure { heat, ash, .. } = piece.exposure
+  if is_exact { return (heat, heat, ash, ash) }
+
+  Pot { clay, coating, .. } = piece.placed.pot
+  is_known =
+    earlier.any(other => other.placed.pot.clay == clay and other.placed.pot.coating == coating)
+  width = if is_known { 10 } else { 50 }
+  (least, most) = match ash {
+    0..=7 => (0, 7)
+    8..=24 => (8, 24)
+    else => (ash - ash % 25, ash - ash % 25 + 24)
+  }
+
+  (heat - heat % width, heat - heat % width + width - 1, least, most)
+}
+
+const faults: List<Text> = ["crusted", "dry", "fused", "slumped", "underfired"]
+
+fn model_entry(piece: Piece, earlier: [Piece], is_exact: Bool) -> Text {
+  Pot { number, form, clay, coating } = piece.placed.pot
+  (coolest, hottest, least, most) = model_ranges(piece, earlier, is_exact)
+  var possible = Set<Finish>()
+  for heat in coolest..=hottest {
+    for ash in least..=most { possible.add(finish_of(clay, coating, heat, ash)) }
+  }
+
+  names = possible.keys().map(finish => "{finish.name}").sorted()
+  fine = names.count(name => not faults.has(name))
+  verdict = if fine == names.size { "SAFE" } else if fine == 0 { "DOOMED" } else { "RISKY" }
+  var shown =
+    names.filter(name => faults.has(name) or earlier.any(other => other.finish.name == name))
+  if shown.size < names.size { shown.push("something new") }
+
+  at = "{piece.placed.corner.name()}{if piece.placed.is_turned { " turned" } else { "" }}"
+  ranges = if is_exact {
+    "{coolest}°C, ash {least}"
+  } else {
+    "{coolest}-{hottest}°C, ash {least}-{most}"
+  }
+
+  "{if number < 10 { " " } else { "" }}{number}  {coating.name} {clay.name} {form.name} at {at}: "
+    + "{ranges}\n    {verdict}: {shown.join(", ")}\n"
+}
+
+fn model(fired: Firing, notebook: [Firing]) -> Text {
+  earlier = notebook.flat_map(other => other.sales.map(sale => sale.piece))
+  is_exact = notebook.any(other => other.wood == fired.wood and plan_of(other) == plan_of(fired))
+  pieces = fired.sales.map(sale => sale.piece).sorted_by(piece => piece.placed.pot.number)
+  text = pieces.map(piece => model_entry(piece, earlier, is_exact)).join("")
+  text
+    + "Wood {fired.wood}: {text.count("SAFE")} safe, {text.count("RISKY")} risky, "
+    + "{text.count("DOOMED")} doomed.\n"
+}
+
+// Half of these loads start as an earlier one, so that many are the same as one, or nearly so.
+fn load_up(edit rng: random.Rng, edit pottery: Pottery) {
+  is_repeat = rng.below(2) == 0 and not pottery.notebook.is_empty()
+  if is_repeat {
+    _ = say(edit pottery, "repeat {1 + rng.below(pottery.notebook.size)}")
+  }
+
+  for _ in 0..if is_repeat { rng.below(3) } else { 30 } {
+    shelf = Shelf.all[rng.below(3)]
+    corner = Square { shelf, row: rng.below(5), column: 1 + rng.below(8) }
+    coating = Coating.all[rng.below(Coating.all.size)]
+    if rng.below(2) == 0 and rng.choice(pottery.load.pots) is some(placed) {
+      _ = pottery.coat(placed.pot.number, coating)
+      pottery.place(placed.pot.number, placed.corner, not placed.is_turned) catch _ {}
+    } else {
+      form = Form.all[rng.below(Form.all.size)]
+      pot = pottery.make(form, Clay.all[rng.below(3)], coating) catch _ { continue }
+      pottery.place(pot.number, corner, rng.below(2) == 0) catch _ { _ = pottery.scrap(pot.number) }
+    }
+  }
+}
+
+test "every forecast in a drawn game agrees with the model, and so with the firing" (seed: u32) {
+  var rng = random.new(seed), pottery = Pottery(1)
+  for _ in 0..6 {
+    load_up(edit rng, edit pottery)
+    if firing.unfit(pottery.load) is not none { return }
+
+    warnings = drawing.draft_warning(pottery.load.pots)
+    var tallies = ""
+    for wood in 1..=20 {
+      expected = model(firing.fire(pottery.load, wood, [], []), pottery.notebook)
+      expect say(edit pottery, "forecast {wood}") == expected + warnings
+
+      last_line = expected.lines().last() else panic("there's always a tally")
+      if not last_line.contains(" 0 safe, 0 risky") { tallies.add("{last_line}\n") }
+    }
+
+    if tallies.is_empty() { tallies = "No amount of wood will do for this load.\n" }
+    expect say(edit pottery, "forecast") == tallies + warnings
+    _ = pottery.fire(7 + rng.below(7))
+  }
 }

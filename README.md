@@ -103,6 +103,13 @@ They sharpen as your notebook fills:
 - A `repeat` that's accepted sets the same forms, clays and coatings in the same places as the firing
   that it names. No two unfired pots share a number.
 - A move that's refused leaves the pottery as it was.
+- A forecast, as it's worked out, is never wrong. If that load is fired with that wood, each piece's
+  heat and ash are within its ranges, and its finish is among its outcomes. A SAFE pot comes out
+  fine, and a DOOMED one doesn't.
+- Its outcomes and verdicts are just those of the finishes within its ranges, and it names a fine
+  finish only if the notebook has it. How wide the ranges are, and putting it all into words, are only
+  tested.
+- A command that's read as only looking, as `forecast` is, saves nothing.
 
 The proofs are about moves that finish. They take the tables of sizes, days, values and costs as
 given, and also the short definitions of which squares a pot covers, and of being within the edges
@@ -118,6 +125,8 @@ and headroom.
 - Which finish comes out within the clay's range, whether it's a fine one, dry, crusted or fused, and
   the numbers of that range. Each clay and coating is compared with a second copy of the limits, at
   every degree from 900°C to 1450°C and every pinch of ash up to 250.
+- Which bands a forecast uses, when they narrow or become exact, and which amounts of wood `forecast`
+  lists. Whole replies in drawn games are compared with a slow model that fires the load.
 - What a pot's clay and coating cost.
 - That every order can be filled, and that orders change with the season.
 - That a repeated firing gives the same heat, ash and finishes, even from a notebook that the first

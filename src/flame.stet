@@ -58,12 +58,14 @@ pub type Flow {
 pub fn Flow.new(pots: [Placed]) -> Flow {
   claim is_caught_in_the_open(result.caught, pots) and stays_out_of_pots(result.passed, pots)
   claim result.pots == pots
+  claim has_no_negative_ash(result.caught)
 
   var flow = Flow { pots }
   routes = Shelf.all.map(shelf => draft.steps_to_chimney(pots, shelf))
   total = routes.sum(steps => openness(steps))
   for shelf in Shelf.all {
     invariant is_caught_in_the_open(flow.caught, pots) and stays_out_of_pots(flow.passed, pots)
+    invariant has_no_negative_ash(flow.caught)
 
     steps = routes[Int(shelf)]
     prove every square, _ in steps { draft.is_clear(pots, square) }
@@ -75,6 +77,7 @@ pub fn Flow.new(pots: [Placed]) -> Flow {
     for row in 0..row_count { streams[Square { shelf, row, column: 0 }] = entering }
     while not streams.is_empty() {
       invariant is_caught_in_the_open(flow.caught, pots) and stays_out_of_pots(flow.passed, pots)
+      invariant has_no_negative_ash(flow.caught) and has_no_negative_ash(streams)
 
       streams = flow.advance(streams, steps)
     }
@@ -99,20 +102,27 @@ fn Flow.advance(
   streams: Map<Square, Stream>,
   steps: Map<Square, Int>,
 ) -> Map<Square, Stream> {
+  proved require has_no_negative_ash(streams) and has_no_negative_ash(@caught)
   claim is_caught_from(steps, old @caught, @caught)
   claim every square, _ in @passed { steps.has(square) or (old @passed).has(square) }
+  claim has_no_negative_ash(result) and has_no_negative_ash(@caught)
 
   var moved = Map<Square, Stream>()
   for square, stream in streams {
     invariant is_caught_from(steps, old @caught, @caught)
     invariant every passed, _ in @passed { steps.has(passed) or (old @passed).has(passed) }
+    invariant has_no_negative_ash(moved) and has_no_negative_ash(@caught)
 
     @passed.get_or_insert(square, Stream {}).add(stream)
     distance = steps.get(square) else panic("flame only enters squares that lead to the chimney")
 
     var rest = stream, ways = List<(Square?, Int)>()
     if square.column == last_column { ways.push((none, pull(:ahead, true))) }
-    for direction in Direction.all {
+    for tried, direction in Direction.all {
+      // The pot ahead, which comes first, takes at most 40% of the ash, and any other far less.
+      invariant 100 * rest.ash >= stream.ash * if tried == 0 { 100 } else { 70 - 10 * tried }
+      invariant every way in ways { way.1 >= 0 }
+
       next = draft.step(square, direction) else continue
       if steps.get(next) is some(next_distance) {
         ways.push((next, pull(direction, next_distance < distance)))
@@ -160,6 +170,7 @@ pub fn Flow.exposure(self, placed: Placed, wood: Wood) -> Exposure {
     if placed.covers(square) { stream == Stream {} }
   }
 
+  claim if has_no_negative_ash(@caught) { result.ash >= 0 }
   claim if is_untouched { is_only_soaked(result, placed, wood) }
   claim if result.has_shadow {
     any square, _ in @passed { is_at_face(square, placed) }
@@ -241,6 +252,10 @@ spec fn is_before_or_beside(from: Square, square: Square) -> Bool {
 
 spec fn is_caught_in_the_open(caught: Map<Square, Stream>, pots: [Placed]) -> Bool {
   every square, stream in caught { stream == Stream {} or is_in_the_open(pots, square) }
+}
+
+spec fn has_no_negative_ash(streams: Map<Square, Stream>) -> Bool {
+  every _, stream in streams { stream.ash >= 0 }
 }
 
 spec fn stays_out_of_pots(passed: Map<Square, Stream>, pots: [Placed]) -> Bool {

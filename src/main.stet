@@ -15,6 +15,9 @@ claim before save.encode(now) {
   }
 }
 
+// A command that only looks, such as a forecast, saves nothing.
+claim before save.update(_, _) { last command.parse(_) returned :act(_) }
+
 claim never uses files except [files.read, save.begin, save.update]
 
 // Run a wood-fired pottery. Type help inside the game for its commands.

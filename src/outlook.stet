@@ -3,6 +3,8 @@ import ./finish { Finish, dusted_ash, finish_of, thick_ash }
 import ./firing { Firing }
 import ./flame { Exposure, Flow, Wood }
 import ./kiln { Load, Placed, Square }
+import ./market { Piece }
+import ./pottery { Pottery }
 import ./pots { Clay, Coating, Form, Pot }
 
 // Both ends are included, so an exact figure is a band whose ends are the same.
@@ -27,6 +29,18 @@ pub data Outlook {
 
 // An outlook for each pot, in the load's order.
 pub fn foresee(load: Load, wood: Wood, notebook: [Firing]) -> List<Outlook> {
+  claim result.size == load.pots.size
+  claim every i, ahead in result {
+    ahead.placed == load.pots[i] and ahead.holds(Flow(load.pots).exposure(load.pots[i], wood))
+  }
+
+  claim every ahead in result { is_judged(ahead, notebook) }
+
+  // The unloading isn't spoiled.
+  claim every ahead in result {
+    every finish in ahead.named { not finish.is_success() or has_had(notebook, finish) }
+  }
+
   flow = Flow(load.pots)
   known = experience_of(notebook)
   is_exact = notebook.any(fired => fired.wood == wood and layout(fired.load()) == layout(load.pots))
@@ -46,6 +60,8 @@ pub fn foresee(load: Load, wood: Wood, notebook: [Firing]) -> List<Outlook> {
 data Experience { pairings: Set<(Clay, Coating)> = Set(), finishes: Set<Finish> = Set() }
 
 fn experience_of(notebook: [Firing]) -> Experience {
+  claim every finish: Finish { result.finishes.has(finish) == has_had(notebook, finish) }
+
   var known = Experience {}
   for fired in notebook {
     for sale in fired.sales {
@@ -84,6 +100,18 @@ fn ash_band(ash: Int) -> Band {
 
 // It's given only the bands, so that the outcomes can't give away more than the ranges do.
 fn judge(placed: Placed, heat: Band, ash: Band, seen: Set<Finish>) -> Outlook {
+  claim result.placed == placed and result.heat == heat and result.ash == ash
+  claim every finish: Finish {
+    result.named.has(finish)
+      == (result.allows(finish) and (not finish.is_success() or seen.has(finish)))
+  }
+
+  claim result.may_be_new == any finish: Finish {
+    result.allows(finish) and finish.is_success() and not seen.has(finish)
+  }
+
+  claim is_verdict_right(result)
+
   possible = finishes_within(placed.pot, heat, ash)
   Outlook {
     placed,
@@ -97,6 +125,8 @@ fn judge(placed: Placed, heat: Band, ash: Band, seen: Set<Finish>) -> Outlook {
 
 // Every point is tried, since a finish may hold only a sliver between a band's corners.
 fn finishes_within(pot: Pot, heat: Band, ash: Band) -> List<Finish> {
+  claim every finish: Finish { result.has(finish) == can_get(pot, heat, ash, finish) }
+
   var found = List<Finish>()
   for degrees in heat.low..heat.high + 1 {
     for pinches in ash.low..ash.high + 1 {
@@ -110,4 +140,61 @@ fn finishes_within(pot: Pot, heat: Band, ash: Band) -> List<Finish> {
 fn verdict_on(possible: [Finish]) -> Verdict {
   if possible.all(finish => finish.is_success()) { return :safe }
   if possible.any(finish => finish.is_success()) { :risky } else { :doomed }
+}
+
+// What a forecast promises.
+
+spec fn Outlook.holds(self, exposure: Exposure) -> Bool {
+  @heat.low <= exposure.heat <= @heat.high and @ash.low <= exposure.ash <= @ash.high
+}
+
+spec fn has_had(notebook: [Firing], finish: Finish) -> Bool {
+  any fired in notebook {
+    any sale in fired.sales { sale.piece.finish == finish }
+  }
+}
+
+spec fn can_get(pot: Pot, heat: Band, ash: Band, finish: Finish) -> Bool {
+  any degrees in heat.low..heat.high + 1 {
+    any pinches in ash.low..ash.high + 1 {
+      finish_of(pot.clay, pot.coating, degrees, pinches) == finish
+    }
+  }
+}
+
+spec fn Outlook.allows(self, finish: Finish) -> Bool { can_get(@placed.pot, @heat, @ash, finish) }
+
+spec fn is_new(notebook: [Firing], finish: Finish) -> Bool {
+  finish.is_success() and not has_had(notebook, finish)
+}
+
+// The outcomes and the verdict are just those of the finishes within the ranges.
+spec fn is_judged(ahead: Outlook, notebook: [Firing]) -> Bool {
+  (every finish: Finish {
+    ahead.named.has(finish) == (ahead.allows(finish) and not is_new(notebook, finish))
+  })
+    and ahead.may_be_new
+      == (any finish: Finish { ahead.allows(finish) and is_new(notebook, finish) })
+    and is_verdict_right(ahead)
+}
+
+spec fn is_verdict_right(ahead: Outlook) -> Bool {
+  may_be_fine = any finish: Finish { ahead.allows(finish) and finish.is_success() }
+  may_be_spoiled = any finish: Finish { ahead.allows(finish) and not finish.is_success() }
+  ahead.verdict == if not may_be_spoiled { :safe } else if may_be_fine { :risky } else { :doomed }
+}
+
+spec fn came_true(ahead: Outlook, piece: Piece, notebook: [Firing]) -> Bool {
+  piece.placed == ahead.placed
+    and ahead.holds(piece.exposure)
+    and (ahead.named.has(piece.finish) or (ahead.may_be_new and is_new(notebook, piece.finish)))
+    and ahead.verdict != if piece.finish.is_success() { :doomed } else { :safe }
+}
+
+// If the load is then fired with that wood, each piece comes out as it was forecast.
+pub proof fn a_forecast_is_never_wrong(was: Pottery, wood: Wood, now: Pottery) {
+  require pottery.is_fired(was, now, wood)
+  claim every i, ahead in foresee(was.load, wood, was.notebook) {
+    came_true(ahead, now.notebook[was.notebook.size].sales[i].piece, was.notebook)
+  }
 }

@@ -17,6 +17,7 @@ claim before save.encode(now) {
 
 // A command that only looks, such as a forecast, saves nothing.
 claim before save.update(_, _) { last command.parse(_) returned :act(_) }
+claim before save.begin(_, _) { command.parse never called }
 
 claim never uses files except [files.read, save.begin, save.update]
 

@@ -4,8 +4,8 @@ import ./firing { Firing }
 import ./flame { Exposure, Flow, Wood }
 import ./kiln { Load, Placed, Square }
 import ./market { Piece }
-import ./pottery { Pottery }
 import ./pots { Clay, Coating, Form, Pot }
+import ./pottery { Pottery }
 
 // Both ends are included, so an exact figure is a band whose ends are the same.
 pub data Band { low: Int, high: Int }

@@ -127,6 +127,7 @@ and headroom.
   every degree from 900°C to 1450°C and every pinch of ash up to 250.
 - Which bands a forecast uses, when they narrow or become exact, and which amounts of wood `forecast`
   lists. Whole replies in drawn games are compared with a slow model that fires the load.
+  A script times it on a full kiln with a notebook of over 400 firings.
 - What a pot's clay and coating cost.
 - That every order can be filled, and that orders change with the season.
 - That a repeated firing gives the same heat, ash and finishes, even from a notebook that the first

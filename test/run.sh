@@ -21,3 +21,16 @@ printf 'notebook\nnotebook snow\nnotebook 401\n' >> century
 "$PROGRAM" < century > out
 expect_text 'Welcome back'
 expect_text 'Firing 401, spring of year 101'
+
+# With that notebook and a kiln as full as the apprentice can get it, a forecast takes under a
+# second, even on a slow machine.
+printf 'make 34 cups shino\nplace 1 A1\nfire 10\nmake 34 cups\nplace 1 A1\nfire 10\n' > hoard
+printf 'make 33 cups tenmoku\nstack\nstatus\n' >> hoard
+"$PROGRAM" < hoard > out
+expect_text 'In the kiln: 96 pots'
+
+yes forecast | head -n 10 | timeout 10 "$PROGRAM" > out
+tally=$(grep '^Wood 10: ' out | sort -u)
+echo 'forecast 10' | "$PROGRAM" > out
+[ "$(grep -c '°C, ash' out)" = 96 ]
+[ "$(grep '^Wood 10: ' out)" = "$tally" ]

@@ -1,7 +1,7 @@
 # Notes
 
 ## Open questions
-None.
+- Should a forecast point out a pot for an order whose finish isn't in the notebook yet? The ticket on orders asks for a line for every pot that could fill one, but that line names the finish, which rule 11 forbids. So for now such a pot gets no line for that order. A line without the finish's name would still give away what "something new" is, since `status` says what each customer wants. To have the line anyway, rule 11 needs an exception for ordered finishes.
 
 ## Rules that must always hold
 1. My pots fit their shelves, and no two of them overlap.
@@ -20,6 +20,8 @@ None.
 10. A forecast is never wrong. If I fire that load with that wood, each piece's heat and ash are within its ranges, and its finish is among its outcomes.
 11. A forecast never names a fine finish that isn't in my notebook.
 12. Asking for a forecast changes nothing in my game.
+13. A pot is pointed out only for an order of this season that it could fill within its ranges.
+14. The extra that a forecast shows is what the customer pays when that order is filled.
 
 ## Other rules that a player would notice
 The game's `guide` gives the numbers for forms, clays, coatings and wood.
@@ -42,6 +44,7 @@ The game's `guide` gives the numbers for forms, clays, coatings and wood.
 - A forecast's range is the band that holds what the pot would really get. Heat bands are 50 degrees wide, or 10 if the notebook has any piece of that clay and coating together, and start at multiples of their width. Ash bands are 0-7, 8-24, 25-49, and so on by 25.
 - A forecast gives exact figures if some firing in the notebook had the same wood and the same layout in the whole kiln. Layouts are compared pot for pot, by form and squares covered, so two dishes side by side aren't the same as two turned ones on the same four squares.
 - A forecast's outcomes are just the finishes that the clay and coating get somewhere in the ranges shown, alphabetically. Dry and the ruins are always named, and a fine finish only if some piece in the notebook, of any clay, has had it. The rest are one "something new", which comes last. A pot is SAFE if all of them are fine, DOOMED if none is, and otherwise RISKY.
+- In a forecast for one amount of wood, a pot gets a "Could fill" line under its verdict for each of this season's orders, as `status` lists them, that has its form and a finish that's named among its outcomes. That goes for a RISKY pot, for exact figures, and for each of several pots that could fill one order. The line is never wrapped.
 - `forecast` alone gives the tally for each amount of wood at which some pot isn't doomed, or else says that no amount will do.
 - In both forms of `forecast`, an empty kiln or a choked load gets just one line, and the warnings for walled-off shelves end any other reply, even "No amount of wood will do". Pots on the rack are left out. The whole notebook counts, even from before the pottery was lost.
 - `repeat` needs an empty kiln. It takes matching pots from the rack, and makes the rest.

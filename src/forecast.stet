@@ -3,15 +3,16 @@ import ./drawing
 import ./firing { Firing, Unfit }
 import ./flame { Wood, max_wood }
 import ./kiln { Load }
+import ./orders { Order }
 import ./outlook { Band, Outlook, foresee }
 import ./prose
 
 // With no amount of wood, it compares them all.
-pub fn report(load: Load, wood: Wood?, notebook: [Firing]) -> Text {
+pub fn report(load: Load, wood: Wood?, notebook: [Firing], orders: [Order]) -> Text {
   if firing.unfit(load) is some(unfit) { return explain_unfit(unfit) }
 
   text = match wood {
-    some(stacks) => pot_by_pot(load, stacks, notebook)
+    some(stacks) => pot_by_pot(load, stacks, notebook, orders)
     none => wood_by_wood(load, notebook)
   }
 
@@ -33,12 +34,12 @@ fn wood_by_wood(load: Load, notebook: [Firing]) -> Text {
   if text.is_empty() { "No amount of wood will do for this load.\n" } else { text }
 }
 
-fn pot_by_pot(load: Load, wood: Wood, notebook: [Firing]) -> Text {
+fn pot_by_pot(load: Load, wood: Wood, notebook: [Firing], orders: [Order]) -> Text {
   outlooks = foresee(load, wood, notebook).sorted_by(ahead => ahead.placed.pot.number)
-  outlooks.map(ahead => entry(ahead)).join("") + tally(outlooks, wood)
+  outlooks.map(ahead => entry(ahead, orders)).join("") + tally(outlooks, wood)
 }
 
-fn entry(ahead: Outlook) -> Text {
+fn entry(ahead: Outlook, orders: [Order]) -> Text {
   pot = ahead.placed.pot
   var outcomes = ahead.named.map(finish => "{finish.name}").sorted()
   if ahead.may_be_new { outcomes.push("something new") }
@@ -46,6 +47,12 @@ fn entry(ahead: Outlook) -> Text {
   "{"{pot.number}".pad_start(2)}  {prose.kind(pot)} at {prose.position(ahead.placed)}: "
     + "{figures(ahead.heat)}°C, ash {figures(ahead.ash)}\n"
     + "    {ahead.verdict.name.upper_ascii()}: {outcomes.join(", ")}\n"
+    + ahead.could_fill(orders).map(order => order_line(order)).join("")
+}
+
+fn order_line(order: Order) -> Text {
+  "    Could fill {order.customer.title}'s order: one {order.finish.name} {order.form.name}, "
+    + "for {order.bonus()} extra.\n"
 }
 
 fn figures(band: Band) -> Text {

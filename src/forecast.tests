@@ -6,12 +6,13 @@ import ./guide
 import ./helpers { say }
 import ./kiln { Placed, Shelf, Square }
 import ./market { Piece }
+import ./orders { Order }
 import ./pots { Clay, Coating, Form, Pot }
 import ./pottery { Pottery }
 
 // The reply to the last of these lines, in a new game.
-fn reply_to(lines: Str) -> Text {
-  var pottery = Pottery(1)
+fn reply_to(lines: Str, seed: u32 = 1) -> Text {
+  var pottery = Pottery(seed)
   say(edit pottery, lines)
 }
 
@@ -275,6 +276,193 @@ test "it says when no amount will do, and still warns of walled-off shelves" {
   expect reply_to("{three_walls}; lift 13; forecast").ends_with(" doomed.\n{two_warnings}")
 }
 
+// This puts scarlet in the notebook, and starts a summer in which a poet wants a scarlet bowl.
+const scarlet_spring = "make 2 cups slip; place 1 C1 2 C2; fire 12"
+const two_bowls = "make 2 bowls slip; place 1 B1 2 B3"
+
+test "a pot that could fill an order is pointed out, with the extra that's then paid" {
+  var pottery = Pottery(1)
+  expect say(edit pottery, "{scarlet_spring}; {two_bowls}; forecast 12") == """
+     1  slip stoneware bowl at B1: 1320-1329°C, ash 25-49
+        DOOMED: slumped
+     2  slip stoneware bowl at B3: 1240-1249°C, ash 0-7
+        SAFE: scarlet
+        Could fill a poet's order: one scarlet bowl, for 70 extra.
+    Wood 12: 1 safe, 0 risky, 1 doomed.
+
+    """
+  expect say(edit pottery, "fire 12").contains("It's just what a poet ordered: 70 extra!")
+}
+
+test "each pot that could fill an order is pointed out, but not another form or one on the rack" {
+  load = "make 5 bowls slip; make 2 cups slip; place 1 A1 2 A3 3 G1 4 G3 6 E1 7 E2"
+  expect reply_to("{scarlet_spring}; {load}; forecast 13") == """
+     1  slip stoneware bowl at A1: 1340-1349°C, ash 25-49
+        DOOMED: slumped
+     2  slip stoneware bowl at A3: 1230-1239°C, ash 0-7
+        SAFE: scarlet
+        Could fill a poet's order: one scarlet bowl, for 70 extra.
+     3  slip stoneware bowl at G1: 1330-1339°C, ash 50-74
+        DOOMED: slumped
+     4  slip stoneware bowl at G3: 1250-1259°C, ash 0-7
+        SAFE: scarlet
+        Could fill a poet's order: one scarlet bowl, for 70 extra.
+     6  slip stoneware cup at E1: 1310-1319°C, ash 25-49
+        RISKY: slumped, something new
+     7  slip stoneware cup at E2: 1240-1249°C, ash 0-7
+        SAFE: scarlet
+    Wood 13: 3 safe, 1 risky, 2 doomed.
+
+    """
+}
+
+const bare_and_slip_bowls = "make bowl; make bowl porcelain slip"
+
+test "the words are the same for exact figures and for a risky pot" {
+  var pottery = Pottery(1)
+  placing = "place 1 C1 2 C2 3 G1 4 G3"
+  _ = say(edit pottery, "make 2 cups slip; make 2 bowls; {placing}; fire 12")
+  expect say(edit pottery, "make 2 cups; {bare_and_slip_bowls}; {placing}; forecast 12") == """
+     1  bare stoneware cup at C1: 1328°C, ash 36
+        DOOMED: slumped
+     2  bare stoneware cup at C2: 1264°C, ash 4
+        SAFE: plain
+     3  bare stoneware bowl at G1: 1313°C, ash 49
+        DOOMED: slumped
+     4  slip porcelain bowl at G3: 1234°C, ash 4
+        SAFE: scarlet
+        Could fill a poet's order: one scarlet bowl, for 70 extra.
+    Wood 12: 2 safe, 0 risky, 2 doomed.
+
+    """
+  expect say(edit pottery, "forecast 11") == """
+     1  bare stoneware cup at C1: 1300-1309°C, ash 25-49
+        SAFE: something new
+     2  bare stoneware cup at C2: 1240-1249°C, ash 0-7
+        SAFE: plain
+     3  bare stoneware bowl at G1: 1290-1299°C, ash 25-49
+        SAFE: something new
+     4  slip porcelain bowl at G3: 1200-1249°C, ash 0-7
+        RISKY: scarlet, underfired, something new
+        Could fill a poet's order: one scarlet bowl, for 70 extra.
+    Wood 11: 3 safe, 1 risky, 0 doomed.
+
+    """
+}
+
+test "the ranges shown decide what a pot could fill, and not what it would really get" {
+  var pottery = Pottery(1)
+  placing = "place 1 C1 2 C2 3 E1 4 E2 5 G1 6 G3"
+  _ = say(edit pottery, "make 4 cups slip; make 2 bowls; {placing}; fire 11")
+  expect say(edit pottery, "make 4 cups; {bare_and_slip_bowls}; {placing}; forecast 11") == """
+     1  bare stoneware cup at C1: 1309°C, ash 32
+        SAFE: dragonfly
+     2  bare stoneware cup at C2: 1247°C, ash 4
+        SAFE: plain
+     3  bare stoneware cup at E1: 1290°C, ash 27
+        SAFE: dragonfly
+     4  bare stoneware cup at E2: 1213°C, ash 2
+        SAFE: plain
+     5  bare stoneware bowl at G1: 1294°C, ash 47
+        SAFE: dragonfly
+     6  slip porcelain bowl at G3: 1215°C, ash 4
+        SAFE: blush
+    Wood 11: 6 safe, 0 risky, 0 doomed.
+
+    """
+  expect say(edit pottery, "lift 4; forecast 11") == """
+     1  bare stoneware cup at C1: 1300-1309°C, ash 25-49
+        SAFE: dragonfly
+     2  bare stoneware cup at C2: 1240-1249°C, ash 0-7
+        SAFE: plain
+     3  bare stoneware cup at E1: 1290-1299°C, ash 25-49
+        SAFE: dragonfly
+     5  bare stoneware bowl at G1: 1290-1299°C, ash 25-49
+        SAFE: dragonfly
+     6  slip porcelain bowl at G3: 1200-1249°C, ash 0-7
+        RISKY: blush, scarlet, underfired
+        Could fill a poet's order: one scarlet bowl, for 70 extra.
+    Wood 11: 4 safe, 1 risky, 0 doomed.
+
+    """
+}
+
+// In this game's first summer, the orders are for an oilspot dish and then a mirror dish.
+const dish_seed = 2389
+const two_dishes = "make dish; make dish porcelain tenmoku; place 1 B1 2 B2"
+
+test "a pot that could fill both orders gets two lines, as status lists them" {
+  spring = "make 4 cups tenmoku; place 1 C1 2 C2 3 H1 4 H2; fire 12"
+  expect reply_to("{spring}; {two_dishes}; forecast 14", dish_seed) == """
+     1  bare stoneware dish at B1: 1350-1399°C, ash 25-49
+        DOOMED: slumped
+     2  tenmoku porcelain dish at B2: 1250-1299°C, ash 0-7
+        SAFE: mirror, oilspot
+        Could fill the ferryman's order: one oilspot dish, for 57 extra.
+        Could fill the tea master's order: one mirror dish, for 57 extra.
+    Wood 14: 1 safe, 0 risky, 1 doomed.
+
+    """
+}
+
+test "the tally and warnings still come last, and a lapsed order is left out" {
+  var pottery = Pottery(2)
+  _ = say(edit pottery, "{three_cups}; fire 10; make 2 teapots shino; make 5 cups")
+  _ = say(edit pottery, "place 1 G1 2 G6 3 A4 4 B4 5 C4 6 D4 7 E4")
+  warning = "Warning: the top shelf is walled off, so no flame or ash will reach it.\n"
+  expect say(edit pottery, "forecast 10") == """
+     1  shino stoneware teapot at G1: 1290-1299°C, ash 75-99
+        RISKY: fused, smoke
+     2  shino stoneware teapot at G6: 1200-1209°C, ash 8-24
+        SAFE: ember
+        Could fill a bride's order: one ember teapot, for 78 extra.
+    {walled_off_cups("1100-1149°C, ash 0-7", "RISKY: underfired, something new")}
+    Wood 10: 1 safe, 6 risky, 0 doomed.
+    {warning}
+    """
+  expect not say(edit pottery, "forecast").contains("Could fill")
+  expect say(edit pottery, "fire 10; repeat 2; forecast 10") == """
+     1  shino stoneware teapot at G1: 1296°C, ash 77
+        SAFE: smoke
+     2  shino stoneware teapot at G6: 1204°C, ash 14
+        SAFE: ember
+    {walled_off_cups("1103°C, ash 0", "DOOMED: underfired")}
+    Wood 10: 2 safe, 0 risky, 5 doomed.
+    {warning}
+    """
+}
+
+fn walled_off_cups(ranges: Str, verdict: Str) -> Text {
+  [(3, "A4"), (4, "B4"), (5, "C4"), (6, "D4"), (7, "E4")]
+    .map(((number, at)) => " {number}  bare stoneware cup at {at}: {ranges}\n    {verdict}")
+    .join("\n")
+}
+
+test "an order doesn't give away a finish that isn't in the notebook, even with exact figures" {
+  (spring, ranges) = each(
+    ("make cup; place 1 A1", "1200-1249°C, ash 0-7"),
+    ("make 2 bowls; place 1 B1 2 B3", "1246°C, ash 3"),
+  )
+  var pottery = Pottery(1)
+  reply = say(edit pottery, "{spring}; fire 12; {two_bowls}; forecast 12")
+  expect reply.contains("at B3: {ranges}\n    SAFE: something new\nWood 12: ")
+  expect not reply.contains("scarlet") and not reply.contains("poet")
+  expect say(edit pottery, "fire 12").contains("a poet\n    ordered: 70 extra!")
+}
+
+test "of two orders that a pot could fill, only one for a known finish is pointed out" {
+  spring = "make 2 cups tenmoku; place 1 H1 2 H2; fire 12"
+  expect reply_to("{spring}; {two_dishes}; forecast 14", dish_seed) == """
+     1  bare stoneware dish at B1: 1350-1399°C, ash 25-49
+        DOOMED: slumped
+     2  tenmoku porcelain dish at B2: 1250-1299°C, ash 0-7
+        SAFE: mirror, something new
+        Could fill the tea master's order: one mirror dish, for 57 extra.
+    Wood 14: 1 safe, 0 risky, 1 doomed.
+
+    """
+}
+
 test "the help and the guide explain the command, and how it sharpens" {
   page = each(guide.help(), guide.craft()).replace("\n", " ")
   expect page.contains("forecast 10") and page.contains("Forecasts sharpen as your notebook fills")
@@ -318,7 +506,7 @@ fn model_ranges(piece: Piece, earlier: [Piece], is_exact: Bool) -> (Int, Int, In
 
 const faults: List<Text> = ["crusted", "dry", "fused", "slumped", "underfired"]
 
-fn model_entry(piece: Piece, earlier: [Piece], is_exact: Bool) -> Text {
+fn model_entry(piece: Piece, earlier: [Piece], is_exact: Bool, orders: [Order]) -> Text {
   Pot { number, form, clay, coating } = piece.placed.pot
   (coolest, hottest, least, most) = model_ranges(piece, earlier, is_exact)
   var possible = Set<Finish>()
@@ -340,15 +528,24 @@ fn model_entry(piece: Piece, earlier: [Piece], is_exact: Bool) -> Text {
     "{coolest}-{hottest}°C, ash {least}-{most}"
   }
 
+  var chances = ""
+  for order in orders {
+    is_known = earlier.any(other => other.finish == order.finish)
+    if order.form == form and possible.has(order.finish) and is_known {
+      chances.add("    Could fill {order.customer.title}'s order: ")
+      chances.add("one {order.finish.name} {form.name}, for {form.value + 40} extra.\n")
+    }
+  }
+
   "{if number < 10 { " " } else { "" }}{number}  {coating.name} {clay.name} {form.name} at {at}: "
-    + "{ranges}\n    {verdict}: {shown.join(", ")}\n"
+    + "{ranges}\n    {verdict}: {shown.join(", ")}\n{chances}"
 }
 
-fn model(fired: Firing, notebook: [Firing]) -> Text {
+fn model(fired: Firing, notebook: [Firing], orders: [Order]) -> Text {
   earlier = notebook.flat_map(other => other.sales.map(sale => sale.piece))
   is_exact = notebook.any(other => other.wood == fired.wood and plan_of(other) == plan_of(fired))
   pieces = fired.sales.map(sale => sale.piece).sorted_by(piece => piece.placed.pot.number)
-  text = pieces.map(piece => model_entry(piece, earlier, is_exact)).join("")
+  text = pieces.map(piece => model_entry(piece, earlier, is_exact, orders)).join("")
   text
     + "Wood {fired.wood}: {text.count("SAFE")} safe, {text.count("RISKY")} risky, "
     + "{text.count("DOOMED")} doomed.\n"
@@ -385,7 +582,7 @@ test "every forecast in a drawn game agrees with the model, and so with the firi
     warnings = drawing.draft_warning(pottery.load.pots)
     var tallies = ""
     for wood in 1..=20 {
-      expected = model(firing.fire(pottery.load, wood, [], []), pottery.notebook)
+      expected = model(firing.fire(pottery.load, wood, [], []), pottery.notebook, pottery.orders())
       expect say(edit pottery, "forecast {wood}") == expected + warnings
 
       last_line = expected.lines().last() else panic("there's always a tally")

@@ -4,6 +4,7 @@ import ./firing { Firing }
 import ./flame { Exposure, Flow, Wood }
 import ./kiln { Load, Placed, Square }
 import ./market { Piece }
+import ./orders { Order }
 import ./pots { Clay, Coating, Form, Pot }
 import ./pottery { Pottery }
 
@@ -54,6 +55,12 @@ pub fn foresee(load: Load, wood: Wood, notebook: [Firing]) -> List<Outlook> {
     heat_band = band_of(heat, if is_familiar { narrow_degrees } else { wide_degrees })
     judge(placed, heat_band, ash_band(ash), known.finishes)
   })
+}
+
+// The orders that the pot could fill. One for a finish that the potter has never seen is left out,
+// since it would give away what "something new" is.
+pub fn Outlook.could_fill(self, orders: [Order]) -> List<Order> {
+  orders.filter(order => order.form == @placed.pot.form and @named.has(order.finish))
 }
 
 // What the notebook's pieces were made of, and how they came out.

@@ -148,7 +148,7 @@ pub fn answer(pottery: Pottery, query: Query) -> Text {
     :help => guide.help()
     :guide => guide.craft()
     :status => status(pottery)
-    :forecast(wood) => forecast.report(pottery.load, wood, pottery.notebook)
+    :forecast(wood) => forecast.report(pottery.load, wood, pottery.notebook, pottery.orders())
     :notebook => notebook.overview(pottery.notebook)
     :finish_page(finish) => notebook.finish_page(pottery.notebook, finish)
     :firing_page(number) => {

@@ -594,3 +594,47 @@ test "every forecast in a drawn game agrees with the model, and so with the firi
     _ = pottery.fire(7 + rng.below(7))
   }
 }
+
+// Drawn loads seldom have what was ordered, so these are made with the season's orders in mind.
+fn load_for_orders(edit rng: random.Rng, edit pottery: Pottery) {
+  wanted = pottery.orders()
+  for _ in 0..20 {
+    order = wanted[rng.below(2)]
+    form = if rng.below(3) == 0 { Form.cup } else { order.form }
+    coating = finish.recipe(order.finish).cut(' ').0
+    clay = Clay.all[rng.below(3)]
+    pot = pottery.make(form, clay, Coating.from_name(coating) else panic("no {coating}")) catch _ {
+      continue
+    }
+
+    corner = Square { shelf: Shelf.all[rng.below(3)], row: rng.below(5), column: 1 + rng.below(8) }
+    pottery.place(pot.number, corner, rng.below(2) == 0) catch _ { _ = pottery.scrap(pot.number) }
+  }
+}
+
+test "in a game played for its orders, forecasts agree with the model and the pay" (seed: u32) {
+  var rng = random.new(seed), pottery = Pottery(seed)
+  for _ in 0..8 {
+    load_for_orders(edit rng, edit pottery)
+    if firing.unfit(pottery.load) is not none { return }
+
+    wood = 7 + rng.below(7)
+    unordered = firing.fire(pottery.load, wood, pottery.recent_finishes(), [])
+    reply = say(edit pottery, "forecast {wood}")
+    expect reply
+      == model(unordered, pottery.notebook, pottery.orders())
+        + drawing.draft_warning(pottery.load.pots)
+
+    seen = pottery.notebook.flat_map(fired => fired.sales.map(sale => sale.piece.finish))
+    for unseen in Finish.all.filter(finish => finish.is_success() and not seen.has(finish)) {
+      expect not reply.replace(",", "").words().has(unseen.name)
+    }
+
+    for i, sale in pottery.fire(wood).firing.sales {
+      if sale.order is some(order) and seen.has(order.finish) {
+        extra = sale.price - unordered.sales[i].price
+        expect reply.contains("one {order.finish.name} {order.form.name}, for {extra} extra.\n")
+      }
+    }
+  }
+}

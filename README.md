@@ -63,13 +63,21 @@ get in those ranges. A pot is SAFE if all of them are fine, DOOMED if none is, a
 Dry isn't fine. `forecast` alone gives just the tally, for each amount of wood at which some pot
 isn't doomed. Forecasts are free and unlimited, and `fire` still fires doomed pots.
 
-They sharpen as your notebook fills:
+With an amount of wood, a pot that could fill one of this season's orders gets a further line, if it
+has the form that was ordered and could get the finish within its ranges:
+
+     2  slip stoneware bowl at B3: 1240-1249°C, ash 0-7
+        SAFE: scarlet
+        Could fill a poet's order: one scarlet bowl, for 70 extra.
+
+Forecasts sharpen as your notebook fills:
 
 - Heat is given to within 50 degrees at first, and to within 10 once you've fired that clay and
   coating together, in any form, even if the piece was ruined.
 - Heat and ash are exact once you've fired the same forms on the same squares, throughout the kiln,
   with the same wood. Their clays and coatings don't matter.
-- A fine finish is only "something new" until some piece of yours has had it.
+- A fine finish is only "something new" until some piece of yours has had it. Until then, no pot is
+  pointed out for an order of that finish, though it can still fill one.
 
 ## What's proved
 

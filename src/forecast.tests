@@ -468,6 +468,8 @@ test "the help and the guide explain the command, and how it sharpens" {
   expect page.contains("forecast 10") and page.contains("Forecasts sharpen as your notebook fills")
 }
 
+expect guide.craft().replace("\n", " ").contains("could fill one of this season's orders")
+
 // A slow model, written from the rules' words. It fires the load to see what each pot would get,
 // and shares no code with the forecast.
 

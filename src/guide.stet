@@ -100,6 +100,8 @@ fn lore() -> Text {
       + "you've fired that clay and coating together. Figures are exact once you've fired the same forms "
       + "on the same squares, throughout the kiln, with the same wood. A fine finish is only "
       + "\"something new\" until you've had it.",
+    "With an amount of wood, a forecast also points out each pot that could fill one of this season's "
+      + "orders, once that finish is in your notebook.",
     "A tenant owes {rent} coins of rent after winter. If you can't pay it, or end a year in debt as "
       + "the owner, you lose the pottery and your rack with it. You start again as a tenant with 0 "
       + "coins, and keep only your notebook.",

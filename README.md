@@ -117,6 +117,10 @@ Forecasts sharpen as your notebook fills:
 - Its outcomes and verdicts are just those of the finishes within its ranges, and it names a fine
   finish only if the notebook has it. How wide the ranges are, and putting it all into words, are only
   tested.
+- The orders worked out for a pot are just those of this season that have its form, and a finish that's
+  within its ranges and in the notebook. If the load is then fired with that wood, a piece that fills
+  an order for such a finish had that order among them, and fetches its bonus on top of the usual
+  price. Printing them, with that bonus as the extra, is only tested.
 - A command that's read as only looking, as `forecast` is, saves nothing.
 
 The proofs are about moves that finish. They take the tables of sizes, days, values and costs as
@@ -136,6 +140,8 @@ and headroom.
 - Which bands a forecast uses, when they narrow or become exact, and which amounts of wood `forecast`
   lists. Whole replies in drawn games are compared with a slow model that fires the load.
   A script times it on a full kiln with a notebook of over 400 firings.
+- The wording and order of the "Could fill" lines. In games drawn to suit their orders, they're
+  compared with that model, and the extra that's shown with what the firing then pays.
 - What a pot's clay and coating cost.
 - That every order can be filled, and that orders change with the season.
 - That a repeated firing gives the same heat, ash and finishes, even from a notebook that the first

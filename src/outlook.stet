@@ -205,3 +205,28 @@ pub proof fn a_forecast_is_never_wrong(was: Pottery, wood: Wood, now: Pottery) {
     came_true(ahead, now.notebook[was.notebook.size].sales[i].piece, was.notebook)
   }
 }
+
+// A pot is pointed out for just those of the season's orders that it could fill within its ranges,
+// apart from any whose finish would be new.
+pub proof fn just_the_right_orders_are_shown(game: Pottery, wood: Wood, order: Order) {
+  claim every ahead in foresee(game.load, wood, game.notebook) {
+    ahead.could_fill(game.orders()).has(order)
+      == (game.orders().has(order)
+        and order.form == ahead.placed.pot.form
+        and ahead.allows(order.finish)
+        and has_had(game.notebook, order.finish))
+  }
+}
+
+// If the load is then fired with that wood, a piece that fills an order was pointed out for it,
+// unless its finish is new. It fetches that order's bonus on top of what any buyer would pay.
+pub proof fn a_filled_order_was_foreseen(was: Pottery, wood: Wood, now: Pottery) {
+  require pottery.is_fired(was, now, wood)
+  claim every i, ahead in foresee(was.load, wood, was.notebook) {
+    sale = now.notebook[was.notebook.size].sales[i]
+    if sale.order is some(order) {
+      ahead.could_fill(was.orders()).has(order) == has_had(was.notebook, order.finish)
+        and sale.price == (sale.piece.worth() * sale.demand_percent).ceil_div(100) + order.bonus()
+    }
+  }
+}

@@ -11,6 +11,7 @@ import ./guide
 import ./kiln { Misfit, Shelf }
 import ./market
 import ./notebook
+import ./outlook
 import ./pots { Clay, Coating, Form, Number, Pot, max_number }
 import ./pottery { Pottery, Refusal, is_fired, is_same_load, keeps_books }
 import ./prose
@@ -144,6 +145,9 @@ fn tell_reckoning(reckoning: Reckoning) -> Text {
 }
 
 pub fn answer(pottery: Pottery, query: Query) -> Text {
+  // A forecast looks at this season's orders, and no others.
+  claim before outlook.Outlook.could_fill(_, orders) { orders == pottery.orders() }
+
   match query {
     :help => guide.help()
     :guide => guide.craft()

@@ -111,21 +111,24 @@ Forecasts sharpen as your notebook fills:
 - A `repeat` that's accepted sets the same forms, clays and coatings in the same places as the firing
   that it names. No two unfired pots share a number.
 - A move that's refused leaves the pottery as it was.
-- A forecast, as it's worked out, is never wrong. If that load is fired with that wood, each piece's
-  heat and ash are within its ranges, and its finish is among its outcomes. A SAFE pot comes out
-  fine, and a DOOMED one doesn't.
-- Its outcomes and verdicts are just those of the finishes within its ranges, and it names a fine
-  finish only if the notebook has it. How wide the ranges are, and putting it all into words, are only
-  tested.
-- The orders worked out for a pot are just those of this season that have its form, and a finish that's
-  within its ranges and in the notebook. If the load is then fired with that wood, a piece that fills
-  an order for such a finish had that order among them, and fetches its bonus on top of the usual
-  price. Printing them, with that bonus as the extra, is only tested.
+- A forecast is never wrong. If its load is fired with its wood, each piece's heat and ash are within
+  its ranges, and its finish is among its outcomes. A SAFE pot comes out fine, and a DOOMED one
+  doesn't.
+- A pot's outcomes and verdict come from just the finishes within its ranges. A fine finish is named
+  only if the notebook has it.
+- A pot is pointed out for one of this season's orders exactly when it has the right form, and the
+  finish is both within its ranges and in the notebook.
+- A piece that fills an order fetches that order's bonus on top of its usual price. If the finish was
+  in the notebook, the forecast for that firing pointed it out.
 - A command that's read as only looking, as `forecast` is, saves nothing.
 
-The proofs are about moves that finish. They take the tables of sizes, days, values and costs as
-given, and also the short definitions of which squares a pot covers, and of being within the edges
-and headroom.
+The rules about forecasts are proved of how one is worked out. It's only tested that `forecast` works
+it out from your kiln, your notebook and the wood that you typed, and then prints it faithfully, with
+the order's bonus as the extra. How wide the ranges are is only tested too.
+
+The proofs are about moves that finish. They take as given the rent, the pottery's price, and the
+tables of sizes, days, values and costs. They also trust the short definitions of which squares a pot
+covers, and of being within the edges and headroom.
 
 ## What's only tested
 

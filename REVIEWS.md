@@ -52,3 +52,39 @@ the lines that the ticket asks for were held back (87 of 347). In a game's first
   days' work between them.
 - A notebook of 400 firings of 40 cups each, which is 4 MB. Playing it took 5 s. After that,
   `make`, `stack`, `forecast` and three notebook pages took under 0.1 s together.
+
+## 2027-01-08, at 591a14a
+
+A second look, where the review above didn't go. No new bug, and one small gap for the owner to
+decide. The bug above is still there.
+
+### For the owner to decide
+
+**A big firing can't be repeated in one season, and the refusal doesn't say what's missing.** With
+`--seed 1`, type `make 7 platters`, `make cup`, `place 8 A1`, `fire 1`, `make 6 cups`, `stack`,
+`fire 10`. That load is 41 days' work, and its notebook page ends "To make and load it all again:
+repeat 2". With all 40 days left, `repeat 2` gets only "There aren't enough days left for that. A cup
+takes 1." Rule 9 of NOTES.md calls for the refusal, and the repeat works once a cup has been kept from
+an earlier season. But the player isn't told that, or how many days the load needs.
+
+### What was tried, and held
+
+- 42,000 random moves in 60 games, against a separate model of the workshop in Python. It checked
+  which moves are accepted, that a refused one leaves the file alone, each pot's number, age and
+  place, the days left, the pots in the drawings, and the warnings. The games had pots trading
+  places, 99 pots, walled-off shelves, choked loads, 692 repeats and 258 lost potteries.
+- In those games, the "behind" words of 12,488 pieces, and the notebook's table and pages against
+  what the firings had printed.
+- `stack` never moved a placed pot, walled off a shelf, or left out a pot that still had a spot. It
+  loaded all of a season's work in each of 1,500 mixes of forms.
+- Games saved in mid-season by five earlier versions (440cb6d, 3bf57ae, 515fefb, 75c6f98, 382b663).
+  They kept their records and orders, even with another `--seed`. All 360 of their firings had exact
+  forecasts, and repeated with the same heat, ash and finishes.
+- 2,000 loads that were mirrored and set in another order got the same heat, ash and shadows. Rule 4
+  held for 5,000 pairs of pots with the other shelves partly filled, which the tests leave out.
+- 200 games stopped at a random moment by KILL, TERM, INT or HUP lost no firing that had been printed.
+  A save that met a file size limit was reported, with exit code 1 and the file as it was. Four
+  windows that fired one load at once fired it just once.
+- Other programs' JSON files, a folder, odd file names, the edges of `--seed`, a private file's
+  permissions, a 10 MB line, and a terminal with Ctrl-C and Ctrl-D.
+- README.md's example, and 25 years in one game, through renting, buying and then losing the pottery.

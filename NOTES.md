@@ -1,7 +1,7 @@
 # Notes
 
 ## Open questions
-- Should a forecast point out a pot for an order whose finish isn't in the notebook yet? The ticket on orders asks for a line for every pot that could fill one, but that line names the finish, which rule 11 forbids. So for now such a pot gets no line for that order. A line without the finish's name would still give away what "something new" is, since `status` says what each customer wants. To have the line anyway, rule 11 needs an exception for ordered finishes.
+None.
 
 ## Rules that must always hold
 1. My pots fit their shelves, and no two of them overlap.
@@ -18,7 +18,7 @@
 8. Losing the pottery never leaves me more coins or pots than keeping it would have.
 9. The pots that I make in one season, less those of them that I scrap in it, never come to more than 40 days' work.
 10. A forecast is never wrong. If I fire that load with that wood, each piece's heat and ash are within its ranges, and its finish is among its outcomes.
-11. A forecast never names a fine finish that isn't in my notebook.
+11. A forecast never names a fine finish that isn't in my notebook, with no exception. So a pot gets no "Could fill" line for an order of such a finish.
 12. Asking for a forecast changes nothing in my game.
 13. A pot is pointed out only for an order of this season that it could fill within its ranges.
 14. The extra that a forecast shows is what the customer pays when that order is filled.

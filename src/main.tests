@@ -81,6 +81,50 @@ test "only this season's pots give their days back, with or without quitting" wi
   })
 }
 
+const whole_season = "With no pots left, you have the whole season again.\n"
+
+// A game from before pots had an age, whose 40 days all went on these platters.
+fn eight_platters() -> Text {
+  platters = [1, 2, 3, 4, 5, 6, 7, 8].map(number => {
+    `{"number":` + "{number}" + `,"form":"platter","clay":"stoneware","coating":"bare"}`
+  })
+
+  `{"seed":1,"finances":{"purse":100,"is_owner":false},"days_left":0,"rack":[`
+    + platters.join(",")
+    + `],"load":{"pots":[]},"notebook":[]}`
+}
+
+test "an older game goes on after its last pot is scrapped" with scenarios {
+  with_game(() => {
+    write_file("pottery.json", eight_platters())
+    printed = session("scrap 1 2 3 4 5 6 7 8\nmake cup\nplace 1 A1\nfire 1\n")
+    expect printed.contains(
+      "Scrapped:\n  bare stoneware platter: 1 2 3 4 5 6 7 8\n{whole_season}40 days left"
+    )
+    expect printed.contains("cup: 1\n39 days left") and printed.contains("It's summer of year 1")
+  })
+}
+
+test "a game that was saved with no pots opens with 40 days, and the rest as it was"
+    with scenarios {
+  with_game(() => {
+    _ = session("make cup\nmake platter\nplace 1 L5 2 M7\nfire 11\n")
+    saved = read_file("pottery.json") else panic("not saved")
+    moves = "notebook\nmake 8 platters\nmake cup\n"
+    usual = session(moves)
+    expect usual.contains("40 days left") and usual.contains("7 8\n0 days left")
+
+    short = saved.replace(`"days_left":40`, `"days_left":` + each("0", "39"))
+    expect short != saved
+    write_file("pottery.json", short)
+    expect session(moves) == usual
+
+    write_file("pottery.json", short)
+    _ = session("")
+    expect read_file("pottery.json") == saved
+  })
+}
+
 test "a file that isn't a game is left alone" with scenarios {
   with_game(() => {
     _ = session("{a_season}make cup\n")

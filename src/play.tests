@@ -304,6 +304,25 @@ test "in a game that was saved without ages, every pot is an earlier season's" {
   expect say(edit pottery, "make jar; scrap 1").contains("jar: 1\n31 days left")
 }
 
+test "the whole season comes back only with the last pot, on the rack or in the kiln" {
+  var pottery = json.decode_saved<Pottery>(second_game)
+  expect say(edit pottery, "scrap 1").ends_with("give no days back.\n31 days left at the wheel.\n")
+  expect say(edit pottery, "make cup; scrap 2")
+    .ends_with("give no days back.\n30 days left at the wheel.\n")
+  expect say(edit pottery, "place 1 A1; scrap 1")
+    == "Scrapped:\n  bare stoneware cup: 1\n"
+      + "With no pots left, you have the whole season again.\n40 days left at the wheel.\n"
+}
+
+test "a last scrap that leaves 40 days anyway says nothing of the whole season" {
+  var pottery = Pottery(1)
+  expect say(edit pottery, "make 3 cups; place 1 A1; fire 1; make bowl; scrap 2; scrap 1 3")
+    == "Scrapped:\n  bare stoneware bowl: 1\n  bare stoneware cup: 3\n"
+      + "Pots from an earlier season give no days back.\n40 days left at the wheel.\n"
+  expect say(edit pottery, "make jar; scrap 1")
+    == "Scrapped:\n  bare stoneware jar: 1\n40 days left at the wheel.\n"
+}
+
 expect guide.help().contains("only this season's give days back")
 
 test "a piece is paid for a shadow only if it's behind another" {

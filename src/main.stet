@@ -4,7 +4,7 @@ import io
 import ./command
 import ./guide
 import ./play
-import ./pottery { is_one_move_on }
+import ./pottery { has_pots_or_all_days, is_one_move_on }
 import ./save
 
 // Once a game has begun, whichever command saves it, the purse and the notebook are those that were
@@ -14,6 +14,9 @@ claim before save.encode(now) {
     last save.decode(_) returned was and is_one_move_on(was, now)
   }
 }
+
+// No game is saved with neither a pot nor the whole season.
+claim before save.encode(now) { has_pots_or_all_days(now) }
 
 // A command that only looks, such as a forecast, saves nothing.
 claim before save.update(_, _) { last command.parse(_) returned :act(_) }

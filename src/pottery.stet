@@ -37,6 +37,8 @@ pub type Pottery {
       or any placed in @load.pots { placed.pot.number == number and placed.pot.form == form }
   }
   claim every method except [fire] { keeps_time(old self, self) }
+  // This isn't a claim on every value, since an older version may have saved one that breaks it.
+  claim every method { has_pots_or_all_days(self) or not has_pots_or_all_days(old self) }
   // A number names just one pot.
   // allow(slow-guard): the workshop holds fewer than a hundred pots.
   claim every i, a in @rack {
@@ -235,6 +237,11 @@ spec fn keeps_time(was: Pottery, now: Pottery) -> Bool {
 spec fn has_pot(pottery: Pottery, number: Number) -> Bool {
   (any pot in pottery.rack { pot.number == number })
     or any placed in pottery.load.pots { placed.pot.number == number }
+}
+
+// A season only ends with a firing, so a potter needs a pot, or the days to make one.
+pub spec fn has_pots_or_all_days(pottery: Pottery) -> Bool {
+  pottery.rack.size + pottery.load.pots.size > 0 or pottery.days_left == 40
 }
 
 // The two things that a move can do to the purse and the notebook.

@@ -2,11 +2,13 @@
 // announced, so two windows on one file play the same game.
 import io
 import json
-import ./pottery { Pottery }
+import ./pottery { Pottery, has_pots_or_all_days }
 
 pub data Unreadable { reason: Text }
 
 fn decode(contents: [u8]) -> Pottery {
+  claim if succeeds { has_pots_or_all_days(result) }
+
   pottery = json.decode_saved<Pottery>(contents) catch e { fail Unreadable { reason: "{e}" } }
   if not pottery.is_possible() {
     fail Unreadable { reason: "no game could have reached that state" }

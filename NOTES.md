@@ -22,13 +22,16 @@ None.
 12. Asking for a forecast changes nothing in my game.
 13. A pot is pointed out only for an order of this season that it could fill within its ranges.
 14. The extra that a forecast shows is what the customer pays when that order is filled.
+15. I'm never stuck. In any game that opens, whichever version saved it, some moves lead to the next season.
+16. With no unfired pots, on the rack or in the kiln, I have all 40 days.
 
 ## Other rules that a player would notice
 The game's `guide` gives the numbers for forms, clays, coatings and wood.
 
 - A season has 40 days at the wheel, and ends with its firing. Unused days are lost, and unfired pots stay on the rack. Any pot can be scrapped, but only one made this season, by `make` or `repeat`, gives its days back. Coating, placing or lifting an older pot, or a `repeat` that takes it from the rack, doesn't make it new. A pot's age survives quitting.
+- If a scrap takes the last pot, and would otherwise leave under 40 days, its reply says "With no pots left, you have the whole season again.", in place of any line about an earlier season's pots. A game that was saved with no pots and under 40 days opens with 40, with no message.
 - Pots are numbered from 1 to 99, lowest free number first, so the workshop holds 99.
-- Nothing is paid for until it's fired, and the purse may go below zero during a year, so a player is never stuck.
+- Nothing is paid for until it's fired, and the purse may go below zero during a year, so a player can always afford to fire.
 - After winter the rent is 1,000. A player with 5,000 left buys the pottery at once, and pays no more rent. One who ends the year in debt, owner or not, loses the pottery, starts again as a tenant with 0 coins and an empty rack, and keeps the whole notebook. Only a new game starts with 100.
 - There's no luck in a firing: the same load and the same wood always give the same surfaces. Only the customers vary.
 - A load is choked only if all three shelves are walled off. If just some are, the player is warned and may fire, and the flame goes through the others.

@@ -54,7 +54,8 @@ the clays and coatings. `notebook` shows the conditions behind each success, and
 earlier firing again.
 
 `scrap` gives days back only for a pot that was made this season. A game that was saved before pots
-had an age still opens, and all of its unfired pots count as an earlier season's.
+had an age still opens, and all of its unfired pots count as an earlier season's. With no pots
+left, on the rack or in the kiln, you always have all 40 days.
 
 ## Forecasts
 
@@ -104,7 +105,8 @@ Forecasts sharpen as your notebook fills:
   anyone has who ends a year and keeps it. Any other firing leaves the rack as it was.
 - The pots made in a season, less those of them that were scrapped, never come to more than 40 days'
   work. A firing starts a season of 40 days, which are spent or given back only as that season's pots
-  come and go. No move makes an older pot new.
+  come and go, or all given back when no pot is left. No move makes an older pot new.
+- Every game that opens, and every game that's saved, has an unfired pot or all 40 days.
 - Each firing is added to the notebook, and no move alters an earlier entry.
 - Whatever a command saves has the purse and the notebook that were read from the file, or those
   after one firing by these rules.

@@ -297,11 +297,10 @@ const second_game: [u8] = embed "golden/second_version.json"
 test "in a game that was saved without ages, every pot is an earlier season's" {
   var pottery = json.decode_saved<Pottery>(second_game)
   expect pottery.is_possible() and pottery.days_left == 31
-  for number in [1, 2] {
-    expect say(edit pottery, "scrap {number}").contains("give no days back.\n31 days left")
-  }
-
-  expect say(edit pottery, "make jar; scrap 1").contains("jar: 1\n31 days left")
+  (number, last) = each((1, 2), (2, 1))
+  expect say(edit pottery, "scrap {number}").contains("give no days back.\n31 days left")
+  expect say(edit pottery, "make jar; scrap {number}").contains("jar: {number}\n31 days left")
+  expect say(edit pottery, "scrap {last}").contains("whole season again.\n40 days left")
 }
 
 test "the whole season comes back only with the last pot, on the rack or in the kiln" {

@@ -38,7 +38,9 @@ pub type Pottery {
   }
   claim every method except [fire] { keeps_time(old self, self) }
   // This isn't a claim on every value, since an older version may have saved one that breaks it.
-  claim every method { has_pots_or_all_days(self) or not has_pots_or_all_days(old self) }
+  claim every method {
+    has_pots_or_all_days(self) or not has_pots_or_all_days(old self)
+  }
   // A number names just one pot.
   // allow(slow-guard): the workshop holds fewer than a hundred pots.
   claim every i, a in @rack {
@@ -101,13 +103,22 @@ pub fn Pottery.coat(edit self, number: Number, coating: Coating) -> Pot {
   pot
 }
 
-// Gives the pot's days back, if it was made this season.
+// Gives the pot's days back, if it was made this season, and all of them if it was the last.
 pub fn Pottery.scrap(edit self, number: Number) -> Pot {
   pot = @find(number) else fail Refusal.no_such_pot(number)
   @load.remove(number)
   @rack.retain(racked => racked.number != number)
   if @made_this_season.swap_remove(number) is some(form) { @days_left += form.days }
+  @restore_days_if_empty()
   pot
+}
+
+// A potter with no pots has the whole season. Only a game that was saved before pots had an age can
+// be short of it, since its days went on pots that don't give them back.
+pub fn Pottery.restore_days_if_empty(edit self) {
+  claim identical(self, Pottery { ..old self, days_left: @days_left })
+
+  if @rack.is_empty() and @load.pots.is_empty() { @days_left = days_per_season }
 }
 
 pub fn Pottery.place(edit self, number: Number, corner: Square, is_turned: Bool) {
@@ -224,10 +235,12 @@ pub fn Pottery.fire(edit self, wood: Wood) -> Unloaded {
 }
 
 // Within a season, a pot is new from when it appears until it's gone, and an older one stays old.
-// Days are spent or given back only as the new ones come and go.
+// Days are spent or given back only as the new ones come and go, or all at once when no pot is
+// left.
 spec fn keeps_time(was: Pottery, now: Pottery) -> Bool {
-  now.days_left + now.made_this_season.values().sum(form => form.days)
-      == was.days_left + was.made_this_season.values().sum(form => form.days)
+  (now.days_left + now.made_this_season.values().sum(form => form.days)
+        == was.days_left + was.made_this_season.values().sum(form => form.days)
+      or (now.rack.is_empty() and now.load.pots.is_empty() and now.days_left == 40))
     and every number: Number {
       now.made_this_season.has(number)
         == (has_pot(now, number) and (was.made_this_season.has(number) or not has_pot(was, number)))

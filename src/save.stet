@@ -9,11 +9,12 @@ pub data Unreadable { reason: Text }
 fn decode(contents: [u8]) -> Pottery {
   claim if succeeds { has_pots_or_all_days(result) }
 
-  pottery = json.decode_saved<Pottery>(contents) catch e { fail Unreadable { reason: "{e}" } }
+  var pottery = json.decode_saved<Pottery>(contents) catch e { fail Unreadable { reason: "{e}" } }
   if not pottery.is_possible() {
     fail Unreadable { reason: "no game could have reached that state" }
   }
 
+  pottery.restore_days_if_empty()
   pottery
 }
 

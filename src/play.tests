@@ -146,6 +146,48 @@ test "a repeat needs a firing, an empty kiln and the days" {
   expect pottery.load.pots.is_empty() and pottery.days_left == 10
 }
 
+const too_few_days = "There aren't enough days left for that.\n"
+const a_season_ahead = "\nThat's more than a season's work, so make some of them a season ahead."
+
+fn short_of(needed: Str, left: Int) -> Text {
+  "{too_few_days}The pots that your rack lacks would take {needed}, and you have {left}."
+}
+
+test "a repeat of more than a season's work says to make some of it ahead" {
+  var pottery = Pottery(1)
+  _ = say(
+    edit pottery,
+    "make 7 platters; make cup; place 8 A1; fire 1; make 6 cups; stack; fire 10",
+  )
+  expect say(edit pottery, "repeat 2") == short_of("41 days", 40) + a_season_ahead
+  expect say(edit pottery, "make cup; repeat 2") == short_of("40 days", 39)
+  expect say(edit pottery, "make cup; place 2 A1; repeat 2")
+    == "Empty the kiln first, with: lift all"
+  expect say(edit pottery, "fire 1; repeat 2").ends_with("fire 10\n0 days left at the wheel.\n")
+}
+
+test "a repeat that's short of days counts just the pots that the rack lacks" {
+  var pottery = Pottery(1)
+  _ = say(edit pottery, "make 2 cups shino; make bowl; place 1 H1 2 H2 3 A1; fire 10")
+  _ = say(edit pottery, "make cup shino; make cup; make bowl porcelain; make 7 platters")
+  expect say(edit pottery, "repeat 1") == short_of("4 days", 0)
+  expect say(edit pottery, "scrap 3; repeat 1") == short_of("4 days", 3)
+  expect say(edit pottery, "make bowl; repeat 1") == short_of("1 day", 0)
+  expect say(edit pottery, "make cup") == "There aren't enough days left for that. A cup takes 1."
+  expect say(edit pottery, "coat 2 shino; repeat 1").ends_with("\n0 days left at the wheel.\n")
+}
+
+test "a repeat that's short of both days and room is told about the days" {
+  var pottery = Pottery(1)
+  _ = say(edit pottery, "make 2 jars; make 28 cups; place 1 K1 2 K3; fire 1")
+  _ = say(edit pottery, "make 40 cups; place 1 A1; fire 1; make 32 cups")
+  expect pottery.rack.size == 99
+  expect say(edit pottery, "repeat 1") == short_of("12 days", 8)
+
+  _ = say(edit pottery, "place 1 A1; fire 1; make cup")
+  expect say(edit pottery, "repeat 1") == "The workshop holds only 99 pots. Fire or scrap some."
+}
+
 test "the apprentice leaves your pots alone, and never walls off a shelf" (batches: List<Batch>) {
   var pottery = Pottery(1)
   _ = say(edit pottery, "make 4 cups; place 1 A2 2 B2 3 C2 4 D2")

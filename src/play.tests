@@ -188,6 +188,65 @@ test "a repeat that's short of both days and room is told about the days" {
   expect say(edit pottery, "repeat 1") == "The workshop holds only 99 pots. Fire or scrap some."
 }
 
+// There are few kinds, so that the rack often has some of those that a repeat wants.
+data Kind { is_platter: Bool, is_porcelain: Bool, is_glazed: Bool }
+
+// Makes as many of these as the days allow.
+fn make_kinds(edit pottery: Pottery, kinds: [Kind]) {
+  for kind in kinds {
+    _ = pottery.make(
+      if kind.is_platter { :platter } else { :dish },
+      if kind.is_porcelain { :porcelain } else { :stoneware },
+      if kind.is_glazed { :shino } else { :bare },
+    ) catch _ {
+      continue
+    }
+  }
+}
+
+// Crosses off each pot on the rack against a wanted one, and adds up the days of the rest.
+fn days_to_make(wanted: [Placed], rack: [Pot]) -> Int {
+  var rest = wanted.map(placed => placed.pot)
+  for racked in rack {
+    at = rest.find_where(pot => prose.kind(pot) == prose.kind(racked)) else continue
+    _ = rest.remove(at)
+  }
+
+  rest.sum(pot => pot.form.days)
+}
+
+test "with any days left, a repeat either spends what the rack lacks, or says how much that is" (
+  first: List<Kind>,
+  second: List<Kind>,
+  kept: List<Kind>,
+) {
+  var pottery = Pottery(1)
+  _ = say(edit pottery, "make cup; place 1 A1")
+  make_kinds(edit pottery, first)
+  _ = say(edit pottery, "fire 1; make cup")
+  make_kinds(edit pottery, second)
+  _ = say(edit pottery, "stack; fire 1; make cup; place 1 A1")
+  make_kinds(edit pottery, kept)
+  _ = say(edit pottery, "fire 1")
+
+  needed = days_to_make(pottery.notebook[1].load(), pottery.rack)
+  for left in reverse 0..=40 {
+    expect pottery.days_left == left
+    var trial = copy pottery
+    reply = say(edit trial, "repeat 2")
+    if needed <= left {
+      expect reply.contains("For the same finishes") and trial.days_left == left - needed
+    } else {
+      expect reply
+        == short_of(if needed == 1 { "1 day" } else { "{needed} days" }, left)
+          + if needed > 40 { a_season_ahead } else { "" }
+      expect trial == pottery
+    }
+
+    _ = say(edit pottery, "make cup celadon")
+  }
+}
+
 test "the apprentice leaves your pots alone, and never walls off a shelf" (batches: List<Batch>) {
   var pottery = Pottery(1)
   _ = say(edit pottery, "make 4 cups; place 1 A2 2 B2 3 C2 4 D2")

@@ -24,6 +24,7 @@ None.
 14. The extra that a forecast shows is what the customer pays when that order is filled.
 15. I'm never stuck. In any game that opens, whichever version saved it, some moves lead to the next season.
 16. With no unfired pots, on the rack or in the kiln, I have all 40 days.
+17. A repeat is refused for want of days only when the pots that it would have to make take more days than I have, and the refusal gives both numbers truly.
 
 ## Other rules that a player would notice
 The game's `guide` gives the numbers for forms, clays, coatings and wood.
@@ -50,5 +51,5 @@ The game's `guide` gives the numbers for forms, clays, coatings and wood.
 - In a forecast for one amount of wood, a pot gets a "Could fill" line under its verdict for each of this season's orders, as `status` lists them, that has its form and a finish that's named among its outcomes. That goes for a RISKY pot, for exact figures, and for each of several pots that could fill one order. The line is never wrapped.
 - `forecast` alone gives the tally for each amount of wood at which some pot isn't doomed, or else says that no amount will do.
 - In both forms of `forecast`, an empty kiln or a choked load gets just one line, and the warnings for walled-off shelves end any other reply, even "No amount of wood will do". Pots on the rack are left out. The whole notebook counts, even from before the pottery was lost.
-- `repeat` needs an empty kiln. It takes matching pots from the rack, and makes the rest.
+- `repeat` needs an empty kiln. It takes matching pots from the rack, and makes the rest. If those take more days than are left, the refusal says so even when the workshop is short of room too. If they take over 40, it adds that some should be made a season ahead.
 - The game prints no prompt. The end of input is the same as `quit`. If a move can't be saved, the game says so and exits with 1.

@@ -13,7 +13,7 @@ import ./market
 import ./notebook
 import ./outlook
 import ./pots { Clay, Coating, Form, Number, Pot, max_number }
-import ./pottery { Pottery, Refusal, is_fired, is_same_load, keeps_books }
+import ./pottery { Pottery, Refusal, days_per_season, is_fired, is_same_load, keeps_books }
 import ./prose
 import ./unloading
 import ./year { Reckoning }
@@ -239,6 +239,16 @@ fn explain_refusal(refusal: Refusal) -> Text {
   match refusal {
     :no_such_pot(number) => "You have no pot {number}."
     :no_time(form) => "There aren't enough days left for that. A {form.name} takes {form.days}."
+    :no_time_to_repeat(needed, left) => {
+      var text =
+        "There aren't enough days left for that.\nThe pots that your rack lacks would take "
+      text.add("{needed.with_noun("day", "days")}, and you have {left}.")
+      if needed > days_per_season {
+        text.add("\nThat's more than a season's work, so make some of them a season ahead.")
+      }
+
+      text
+    }
     :no_such_firing => "The notebook has no such firing."
     :kiln_in_use => "Empty the kiln first, with: lift all"
     :no_room => "The workshop holds only {max_number} pots. Fire or scrap some."

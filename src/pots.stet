@@ -35,6 +35,9 @@ pub type Number = Int where 1 <= it <= max_number
 
 pub data Pot { number: Number, form: Form, clay: Clay, coating: Coating }
 
+// Whether the two differ in nothing but their numbers.
+pub fn Pot.is_like(self, other: Pot) -> Bool { self == Pot { ..other, number: @number } }
+
 // What its clay and coating cost. A form that takes longer uses more of both.
 pub fn Pot.cost(self) -> Int { @form.days * (@clay.cost + @coating.cost) }
 

@@ -14,7 +14,13 @@ pub const days_per_season = 40
 
 pub type Days = Int where 0 <= it <= days_per_season
 
-pub type Refusal = no_such_pot(Number) | no_time(Form) | no_room | no_such_firing | kiln_in_use
+pub type Refusal =
+  | no_such_pot(Number)
+  | no_time(Form)
+  | no_time_to_repeat(needed: Int, left: Days)
+  | no_room
+  | no_such_firing
+  | kiln_in_use
 
 // An unfired pot is either on the rack or in the load.
 pub type Pottery {
@@ -151,18 +157,35 @@ pub fn Pottery.repeat(edit self, index: Int) -> Wood {
   if not @load.pots.is_empty() { fail Refusal.kiln_in_use }
 
   wanted = earlier.load()
+  needed = days_lacking(wanted, @rack)
+  if needed > @days_left { fail Refusal.no_time_to_repeat(needed, @days_left) }
+
   for at, placed in wanted {
     invariant is_same_load(@load.pots, wanted[..at])
     invariant keeps_time(old self, self)
     invariant every number: Number { has_pot(self, number) or not has_pot(old self, number) }
 
     Pot { form, clay, coating, .. } = placed.pot
-    ready = @rack.first_where(pot => pot == Pot { number: pot.number, form, clay, coating })
+    ready = @rack.first_where(pot => pot.is_like(placed.pot))
     pot = if ready is some(racked) { racked } else { @make(form, clay, coating) }
     @place(pot.number, placed.corner, placed.is_turned)
   }
 
   earlier.wood
+}
+
+// The days that it would take to make those of the wanted pots that the rack can't supply.
+fn days_lacking(wanted: [Placed], rack: [Pot]) -> Int {
+  var days = 0
+  for at in 0..wanted.size { days += days_to_supply(wanted, at, rack) }
+  days
+}
+
+// A wanted pot takes no days if the rack still has its like, after those before it have had theirs.
+fn days_to_supply(wanted: [Placed], at: Size, rack: [Pot]) -> Int {
+  pot = wanted[at].pot
+  taken = wanted[..at].count(placed => placed.pot.is_like(pot))
+  if rack.count(racked => racked.is_like(pot)) > taken { 0 } else { pot.form.days }
 }
 
 // The same pots in the same places, though they may be numbered differently.

@@ -112,6 +112,9 @@ Forecasts sharpen as your notebook fills:
   after one firing by these rules.
 - A `repeat` that's accepted sets the same forms, clays and coatings in the same places as the firing
   that it names. No two unfired pots share a number.
+- A `repeat` that's accepted spends just the days of the pots that the rack lacks. With an empty kiln,
+  it's refused for want of days exactly when those are more than are left. The refusal is given both
+  numbers, and it's only tested that it prints them.
 - A move that's refused leaves the pottery as it was.
 - A forecast is never wrong. If its load is fired with its wood, each piece's heat and ash are within
   its ranges, and its finish is among its outcomes. A SAFE pot comes out fine, and a DOOMED one

@@ -145,6 +145,28 @@ test "a file that isn't a game is left alone" with scenarios {
   })
 }
 
+test "the reason why a file won't open is plain text on one line" with scenarios {
+  with_game(() => {
+    _ = session("{a_season}make cup\n")
+    saved = read_file("pottery.json") else panic("not saved")
+    (other, reason) = each(
+      (eight_platters().replace(`"number":2`, `"number":1`), `breaks a rule on "rack" and "load"`),
+      ("my diary", "must be JSON, but has a syntax error at byte 0"),
+      (`{"seed":1}`, `"load": is needed`),
+      (saved.replace(`"days_left":39`, `"days_left":41`), `"days_left": must be 0 to 40`),
+      (saved.replace(`"row":0`, `"row":4`), "no game could have reached that state"),
+      (
+        saved.replace(`"seed"`, `"a \"name\"\non two\u001b lines":1,"seed"`),
+        `"*": isn't known to this version of the program, so a newer one may have saved it`,
+      ),
+    )
+    write_file("pottery.json", other)
+    ended = run_command("", input: "status\n")
+    expect ended.stderr == "four-firings: pottery.json isn't a saved game: {reason}\n"
+    expect ended.exit_code == 1 and ended.stdout == "" and read_file("pottery.json") == other
+  })
+}
+
 test "whatever fails, a firing is saved whole or not at all" with scenarios {
   with_game(() => {
     _ = session("make 2 cups\nstack\n")

@@ -52,4 +52,5 @@ The game's `guide` gives the numbers for forms, clays, coatings and wood.
 - `forecast` alone gives the tally for each amount of wood at which some pot isn't doomed, or else says that no amount will do.
 - In both forms of `forecast`, an empty kiln or a choked load gets just one line, and the warnings for walled-off shelves end any other reply, even "No amount of wood will do". Pots on the rack are left out. The whole notebook counts, even from before the pottery was lost.
 - `repeat` needs an empty kiln. It takes matching pots from the rack, and makes the rest. If those take more days than are left, the refusal says so even when the workshop is short of room too. If they take over 40, it adds that some should be made a season ahead.
+- The reason why a file isn't a saved game is plain text on one line, with no quotes around the whole of it. A field that it names is in quotes, as in `"load": is needed`.
 - The game prints no prompt. The end of input is the same as `quit`. If a move can't be saved, the game says so and exits with 1.

@@ -4,12 +4,16 @@ import io
 import json
 import ./pottery { Pottery, has_pots_or_all_days }
 
-pub data Unreadable { reason: Text }
+// The reason is a LogLine, since a Text would be quoted and escaped when it's reported.
+pub data Unreadable { reason: LogLine }
 
 fn decode(contents: [u8]) -> Pottery {
   claim if succeeds { has_pots_or_all_days(result) }
 
-  var pottery = json.decode_saved<Pottery>(contents) catch e { fail Unreadable { reason: "{e}" } }
+  var pottery = json.decode_saved<Pottery>(contents) catch e {
+    fail Unreadable { reason: e.text() }
+  }
+
   if not pottery.is_possible() {
     fail Unreadable { reason: "no game could have reached that state" }
   }

@@ -155,10 +155,11 @@ covers, and of being within the edges and headroom.
 - That a repeated firing gives the same heat, ash and finishes, even from a notebook that the first
   version saved.
 - That a pot's age survives quitting, and that older saved games open with their records as they were.
+- That you're never stuck. After each move in drawn older games, a test plays on to the next season.
 - That fair moves other than a firing are accepted, that no pot is lost on its way to the kiln, and
   that no move crashes or hangs.
 - Reading commands, and that each makes the move that was typed, so that only `fire` fires the kiln.
 - Everything that's printed, including the warning about a choked load.
 - Starting a game, and reading and writing its file: through crashes and disk faults, and with two
   windows on one file. The file is checked each time it's read, and one that isn't a game is reported
-  (exit code 1) and left alone.
+  in one plain line (exit code 1) and left alone.

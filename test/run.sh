@@ -34,3 +34,7 @@ tally=$(grep '^Wood 10: ' out | sort -u)
 echo 'forecast 10' | "$PROGRAM" > out
 [ "$(grep -c '°C, ash' out)" = 96 ]
 [ "$(grep '^Wood 10: ' out)" = "$tally" ]
+
+# That load is too much to repeat in one season, and the refusal counts all of it.
+printf 'fire 10\nrepeat 404\n' | timeout 10 "$PROGRAM" > out
+expect_text 'The pots that your rack lacks would take 96 days, and you have 40.'

@@ -133,7 +133,7 @@ the order's bonus as the extra. How wide the ranges are is only tested too.
 
 The proofs are about moves that finish. They take as given the rent, the pottery's price, and the
 tables of sizes, days, values and costs. They also trust the short definitions of which squares a pot
-covers, and of being within the edges and headroom.
+covers, of being within the edges and headroom, and of two pots being alike.
 
 ## What's only tested
 

@@ -218,15 +218,23 @@ fn days_lacking(wanted: [Placed], rack: [Pot]) -> Int {
   claim result == days_to_supply_first(wanted, wanted.size, rack)
 
   var days = 0
-  for at in 0..wanted.size {
-    invariant days == days_to_supply_first(wanted, at, rack)
-
-    days += days_to_supply(wanted, at, rack)
-  }
+  for at in 0..wanted.size { days += days_to_supply(wanted, at, rack) }
 
   days
 }
 
+// A wanted pot takes no days if the rack still has its like, after those before it have had theirs.
+fn days_to_supply(wanted: [Placed], at: Size, rack: [Pot]) -> Int {
+  pot = wanted[at].pot
+  taken = wanted[..at].count(placed => placed.pot.is_like(pot))
+  if count_like(rack, pot) > taken { 0 } else { pot.form.days }
+}
+
+fn count_like(pots: [Pot], kind: Pot) -> Int { pots.count(pot => pot.is_like(kind)) }
+
+// Why a repeat spends just the days that `days_lacking` counts.
+
+// The days for the first `count` of the wanted pots.
 spec fn days_to_supply_first(wanted: [Placed], count: Int, rack: [Pot]) -> Int {
   claim result >= 0
 
@@ -241,15 +249,6 @@ proof fn more_pots_take_more_days(wanted: [Placed], few: Int, many: Int, rack: [
 
   if few < many { more_pots_take_more_days(wanted, few, many - 1, rack) }
 }
-
-// A wanted pot takes no days if the rack still has its like, after those before it have had theirs.
-fn days_to_supply(wanted: [Placed], at: Size, rack: [Pot]) -> Int {
-  pot = wanted[at].pot
-  taken = wanted[..at].count(placed => placed.pot.is_like(pot))
-  if count_like(rack, pot) > taken { 0 } else { pot.form.days }
-}
-
-fn count_like(pots: [Pot], kind: Pot) -> Int { pots.count(pot => pot.is_like(kind)) }
 
 proof fn taking_one_out(rack: [Pot], taken: Pot) {
   require rack.has(taken)
@@ -333,8 +332,7 @@ pub fn Pottery.fire(edit self, wood: Wood) -> Unloaded {
 }
 
 // Within a season, a pot is new from when it appears until it's gone, and an older one stays old.
-// Days are spent or given back only as the new ones come and go, or all at once when no pot is
-// left.
+// Days are spent or given back only as the new ones come and go, or all at once with the last pot.
 spec fn keeps_time(was: Pottery, now: Pottery) -> Bool {
   (now.days_left + now.made_this_season.values().sum(form => form.days)
         == was.days_left + was.made_this_season.values().sum(form => form.days)

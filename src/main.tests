@@ -10,6 +10,47 @@ fn session(input: [u8]) -> Text {
   ended.stdout
 }
 
+// In a transcript, the lines that begin with "$ " are typed, and the rest is all that's printed.
+const transcripts = embed "transcripts/"
+
+fn replay(name: Str) {
+  (_, bytes) = transcripts.first_where(file => file.0 == "{name}.txt") else panic("no {name}")
+  transcript = bytes.utf8() else panic("{name} isn't text")
+  var typed = "", printed = ""
+  for line in transcript.lines() {
+    match line.strip_prefix("$ ") {
+      some(words) => typed.add("{words}\n")
+      none => printed.add("{line}\n")
+    }
+  }
+
+  expect session(typed) == printed
+}
+
+test "a new game's replies are those of its transcript, word for word" with scenarios {
+  name = each(
+    "refused_placings",
+    "refused_firings",
+    "shadow_and_notebook",
+    "full_workshop",
+    "mistakes_help_and_guide",
+  )
+  with_game(() => replay(name))
+}
+
+test "each way that a year ends is told as in its transcript" with scenarios {
+  (name, finances) = each(
+    ("buying_the_pottery", `{"purse":6068,"is_owner":false}`),
+    ("paying_the_rent", `{"purse":1068,"is_owner":false}`),
+    ("owner_in_debt", `{"purse":68,"is_owner":true}`),
+  )
+  rest = `,"days_left":40,"rack":[],"load":{"pots":[]},"notebook":[]}`
+  with_game(() => {
+    write_file("pottery.json", `{"seed":1,"finances":` + finances + rest)
+    replay(name)
+  })
+}
+
 test "the welcome's first try shows three finishes of one glaze, and makes a profit"
     with scenarios {
   with_game(() => {

@@ -1,4 +1,4 @@
-import ./helpers { cups, square }
+import ./helpers { choking_squares, cups, square }
 
 test "an empty shelf draws" { expect draws([], each(Shelf.all)) }
 
@@ -17,5 +17,5 @@ test "flame doubles back if it has to" {
 }
 
 test "a load is choked when every shelf is walled off, even at the very front or back" {
-  expect is_choked(cups("A1 B1 C1 D1 E1 F4 G4 H4 I4 J4 K8 L8 M8 N8 O8"))
+  expect is_choked(cups(choking_squares))
 }

@@ -1,4 +1,4 @@
-import ./helpers { bare, cups }
+import ./helpers { bare, choking_squares, cups }
 
 test "a shelf shows its pots, and the flame that parts around them" {
   pots = [bare(1, :cup, "B1"), bare(12, :bowl, "D3"), bare(3, :cup, "B6")]
@@ -18,6 +18,4 @@ test "a walled-off shelf is flagged, whichever shelf is shown" {
     .ends_with("Warning: the top shelf is walled off, so no flame or ash will reach it.\n")
 }
 
-test "a choked load is flagged" {
-  expect whole_kiln(cups("A1 B1 C1 D1 E1 F4 G4 H4 I4 J4 K8 L8 M8 N8 O8")).contains("CHOKED")
-}
+test "a choked load is flagged" { expect whole_kiln(cups(choking_squares)).contains("CHOKED") }

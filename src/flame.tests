@@ -1,5 +1,5 @@
 import random
-import ./helpers { bare, crowd, cups, load_of, square }
+import ./helpers { bare, crowd, cups, load_of, other_shelves, square }
 import ./kiln { Load }
 import ./pots { Clay, Coating, Form, Pot }
 
@@ -89,8 +89,7 @@ test "a pot has a shadow just when it's behind another, and its face's ash is th
   wood: Wood,
 ) {
   var rng = random.new(seed)
-  walls = cups("A8 B8 C8 D8 E8 F8 G8 H8 I8 J8 K8 L8 M8 N8 O8")
-  pots = crowd(edit rng, walls.filter(cup => cup.corner.shelf != shelf), shelf)
+  pots = crowd(edit rng, other_shelves(shelf, are_walled_off: true), shelf)
   flow = Flow(pots)
   blown = ash_through(pots, shelf)
   for placed in pots {

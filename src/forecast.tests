@@ -3,7 +3,7 @@ import random
 import ./finish { Finish, finish_of }
 import ./flame { Exposure }
 import ./guide
-import ./helpers { say }
+import ./helpers { random_square, say }
 import ./kiln { Placed, Shelf, Square }
 import ./market { Piece }
 import ./orders { Order }
@@ -553,6 +553,13 @@ fn model(fired: Firing, notebook: [Firing], orders: [Order]) -> Text {
     + "{text.count("DOOMED")} doomed.\n"
 }
 
+// Makes a pot of any clay and sets it anywhere, or scraps it if it doesn't fit there.
+fn try_new_pot(edit rng: random.Rng, edit pottery: Pottery, form: Form, coating: Coating) {
+  pot = pottery.make(form, Clay.all[rng.below(Clay.all.size)], coating) catch _ { return }
+  corner = random_square(edit rng)
+  pottery.place(pot.number, corner, rng.below(2) == 0) catch _ { _ = pottery.scrap(pot.number) }
+}
+
 // Half of these loads start as an earlier one, so that many are the same as one, or nearly so.
 fn load_up(edit rng: random.Rng, edit pottery: Pottery) {
   is_repeat = rng.below(2) == 0 and not pottery.notebook.is_empty()
@@ -561,16 +568,13 @@ fn load_up(edit rng: random.Rng, edit pottery: Pottery) {
   }
 
   for _ in 0..if is_repeat { rng.below(3) } else { 30 } {
-    shelf = Shelf.all[rng.below(3)]
-    corner = Square { shelf, row: rng.below(5), column: 1 + rng.below(8) }
     coating = Coating.all[rng.below(Coating.all.size)]
     if rng.below(2) == 0 and rng.choice(pottery.load.pots) is some(placed) {
       _ = pottery.coat(placed.pot.number, coating)
       pottery.place(placed.pot.number, placed.corner, not placed.is_turned) catch _ {}
     } else {
       form = Form.all[rng.below(Form.all.size)]
-      pot = pottery.make(form, Clay.all[rng.below(3)], coating) catch _ { continue }
-      pottery.place(pot.number, corner, rng.below(2) == 0) catch _ { _ = pottery.scrap(pot.number) }
+      try_new_pot(edit rng, edit pottery, form, coating)
     }
   }
 }
@@ -603,14 +607,8 @@ fn load_for_orders(edit rng: random.Rng, edit pottery: Pottery) {
   for _ in 0..20 {
     order = wanted[rng.below(2)]
     form = if rng.below(3) == 0 { Form.cup } else { order.form }
-    coating = finish.recipe(order.finish).cut(' ').0
-    clay = Clay.all[rng.below(3)]
-    pot = pottery.make(form, clay, Coating.from_name(coating) else panic("no {coating}")) catch _ {
-      continue
-    }
-
-    corner = Square { shelf: Shelf.all[rng.below(3)], row: rng.below(5), column: 1 + rng.below(8) }
-    pottery.place(pot.number, corner, rng.below(2) == 0) catch _ { _ = pottery.scrap(pot.number) }
+    name = finish.recipe(order.finish).cut(' ').0
+    try_new_pot(edit rng, edit pottery, form, Coating.from_name(name) else panic("no {name}"))
   }
 }
 

@@ -29,6 +29,25 @@ pub fn cups(names: Str) -> List<Placed> {
   load_of(names.words().map(name => bare(1, :cup, name))).pots
 }
 
+// Cups on these squares wall off every shelf: one at the very front, and one at the very back.
+pub const choking_squares = "A1 B1 C1 D1 E1 F4 G4 H4 I4 J4 K8 L8 M8 N8 O8"
+
+// With the other shelves walled off, this one takes all the fire however crowded it is. That's the
+// hardest case for shelter.
+pub fn other_shelves(shelf: Shelf, are_walled_off: Bool) -> List<Placed> {
+  if not are_walled_off { return [] }
+  cups("A8 B8 C8 D8 E8 F8 G8 H8 I8 J8 K8 L8 M8 N8 O8").filter(cup => cup.corner.shelf != shelf)
+}
+
+// A square where a pot may stand, on any shelf unless one is given.
+pub fn random_square(edit rng: random.Rng, shelf: Shelf? = none) -> Square {
+  Square {
+    shelf: shelf else Shelf.all[rng.below(Shelf.all.size)],
+    row: rng.below(row_count),
+    column: 1 + rng.below(last_column),
+  }
+}
+
 // These pots, followed by as many more as fit on the shelf in some random tries. It never walls the
 // shelf off, since a pot that gets no flame would pass most tests.
 pub fn crowd(edit rng: random.Rng, pots: [Placed], shelf: Shelf) -> List<Placed> {
@@ -36,7 +55,7 @@ pub fn crowd(edit rng: random.Rng, pots: [Placed], shelf: Shelf) -> List<Placed>
   for _ in 0..1 + rng.below(40) {
     form = if rng.below(2) == 0 { Form.cup } else { Form.all[rng.below(Form.all.size)] }
     pot = Pot { number: load.pots.size + 1, form, clay: :stoneware, coating: :bare }
-    corner = Square { shelf, row: rng.below(row_count), column: 1 + rng.below(last_column) }
+    corner = random_square(edit rng, shelf)
     load.set(Placed { pot, corner, is_turned: rng.below(2) == 0 }) catch _ { continue }
     if not draft.draws(load.pots, shelf) { load.remove(pot.number) }
   }

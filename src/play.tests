@@ -1,7 +1,7 @@
 import json
 import random
 import ./draft
-import ./helpers { load_of, say }
+import ./helpers { load_of, random_square, say }
 import ./kiln { Placed }
 import ./pots { Form }
 
@@ -305,7 +305,7 @@ expect explain_mistake(:misused(:make)).contains("\nClays: earthenware stoneware
 // Generated actions seldom name a pot that exists, so this player picks from the ones that do.
 fn random_line(edit rng: random.Rng, pottery: Pottery) -> Text {
   number = rng.choice(numbers(pottery)) else 1
-  square = "{kiln.row_letter(Shelf.all[rng.below(3)], rng.below(5))}{1 + rng.below(8)}"
+  square = random_square(edit rng).name()
   coating = Coating.all[rng.below(Coating.all.size)].name
   match rng.below(40) {
     0..=9 => "make {Form.all[rng.below(Form.all.size)].name} {coating}"

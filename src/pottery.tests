@@ -1,4 +1,4 @@
-import ./helpers { square }
+import ./helpers { choking_squares, square }
 
 // Makes a bare cup for each of the named squares, and sets it there.
 fn Pottery.load_cups(edit self, names: Str) {
@@ -65,7 +65,7 @@ test "an empty or choked kiln isn't fired, and one gap is enough" {
   var pottery = Pottery(1)
   expect pottery.fire(10) fails firing.Unfit.empty
 
-  pottery.load_cups("A1 B1 C1 D1 E1 F4 G4 H4 I4 J4 K8 L8 M8 N8 O8")
+  pottery.load_cups(choking_squares)
   expect pottery.fire(10) fails firing.Unfit.choked
   expect pottery.finances.purse == year.starting_purse
 

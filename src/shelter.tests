@@ -3,7 +3,7 @@
 // exactly.
 import random
 import ./flame { Exposure, Flow, Wood, max_wood }
-import ./helpers { bare, crowd, cups, load_of }
+import ./helpers { bare, crowd, cups, load_of, other_shelves }
 import ./kiln { Placed, Shelf, Square, last_column, row_count }
 import ./pots { Form }
 
@@ -43,13 +43,6 @@ fn cover_face(edit rng: random.Rng, behind: Placed, choices: [Placed]) -> List<P
   cover = load_of(touching).pots
   expect cover.sum(front => shared_rows(front, behind)) == behind.rows()
   cover
-}
-
-// With the other shelves walled off, this one takes all the fire however crowded it is. That's the
-// hardest case for shelter.
-fn other_shelves(shelf: Shelf, are_walled_off: Bool) -> List<Placed> {
-  if not are_walled_off { return [] }
-  cups("A8 B8 C8 D8 E8 F8 G8 H8 I8 J8 K8 L8 M8 N8 O8").filter(cup => cup.corner.shelf != shelf)
 }
 
 test "of two pots on a shelf, one that covers the other's whole face shelters it at any distance" {
@@ -101,7 +94,7 @@ test "on a crowded shelf, covering just a pot's face never brings it more heat o
 
 test "the worst load that a search found still keeps off a third of the ash, but not the heat" {
   dish = Placed { ..bare(1, :dish, "M7"), is_turned: true }
-  walls = other_shelves(:bottom, true)
+  walls = other_shelves(:bottom, are_walled_off: true)
   expect exposure(dish, walls) == Exposure { heat: 1398, ash: 93 }
   expect exposure(dish, cups("M6 K8 O8") + walls) == Exposure { heat: 1404, ash: 48 }
 }

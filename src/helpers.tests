@@ -63,6 +63,13 @@ pub fn crowd(edit rng: random.Rng, pots: [Placed], shelf: Shelf) -> List<Placed>
   load.pots
 }
 
+// The pots on the rack, and then those in the kiln.
+pub fn unfired(pottery: Pottery) -> List<Pot> {
+  pottery.rack + pottery.load.pots.map(placed => placed.pot)
+}
+
+pub fn unfired_numbers(pottery: Pottery) -> List<Number> { unfired(pottery).map(pot => pot.number) }
+
 // Runs these lines, and returns the reply to the last.
 pub fn say(edit pottery: Pottery, lines: Str) -> Text {
   var reply = ""

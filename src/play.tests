@@ -1,8 +1,9 @@
 import json
 import random
 import ./draft
-import ./helpers { load_of, random_square, say }
+import ./helpers { load_of, random_square, say, unfired, unfired_numbers }
 import ./kiln { Placed }
+import ./models { DayLedger, missing_pots }
 import ./pots { Form }
 
 test "a command that fails partway does nothing, and says why" {
@@ -22,7 +23,7 @@ test "a command that fails partway does nothing, and says why" {
 test "coating, lifting or repeating an older pot doesn't make it new" {
   var pottery = Pottery(1)
   reply = say(edit pottery, "make 3 cups; place 1 A1 2 C1; fire 1; repeat 1")
-  expect numbers(pottery) == [3, 1] and reply.ends_with("\n39 days left at the wheel.\n")
+  expect unfired_numbers(pottery) == [3, 1] and reply.ends_with("\n39 days left at the wheel.\n")
   expect say(edit pottery, "coat 3 shino; lift 3; scrap 3")
     .ends_with("\n39 days left at the wheel.\n")
   expect say(edit pottery, "scrap 1").ends_with("cup: 1\n40 days left at the wheel.\n")
@@ -55,32 +56,20 @@ test "no pot is lost or doubled, and the purse moves by what the unloading says"
     added = match action {
       :make(batch) => batch.count
       :scrap(scrapped) => -scrapped.size
-      :repeat(number) => missing(was.notebook[number - 1].load(), was.rack)
-      :fire(_) if reply.contains("You can't pay what you owe") => -numbers(was).size
+      :repeat(number) => missing_pots(was.notebook[number - 1].load(), was.rack).size
+      :fire(_) if reply.contains("You can't pay what you owe") => -unfired(was).size
       :fire(_) => -was.load.pots.size
       else => 0
     }
 
-    expect numbers(pottery).size == numbers(was).size + added
-    expect Set.of(numbers(pottery)).size == numbers(pottery).size
+    expect unfired(pottery).size == unfired(was).size + added
+    expect Set.of(unfired_numbers(pottery)).size == unfired(pottery).size
 
     gain = pottery.finances.purse - was.finances.purse
     if action is :fire(_) and not reply.contains("The year is over") {
       expect reply.contains(if gain < 0 { "loss of {-gain}." } else { "profit of {gain}." })
     }
   }
-}
-
-// How many of these pots have no match on the rack.
-fn missing(wanted: [Placed], rack: [Pot]) -> Int {
-  var shortfall = Map<Text, Int>()
-  for placed in wanted { shortfall.increment(prose.kind(placed.pot)) }
-  for pot in rack { shortfall.get_or_insert(prose.kind(pot), 0) -= 1 }
-  shortfall.values().sum(count => max(count, 0))
-}
-
-fn numbers(pottery: Pottery) -> List<Int> {
-  pottery.rack.map(pot => Int(pot.number)) + pottery.load.pots.map(placed => Int(placed.pot.number))
 }
 
 test "the landlord comes after every fourth firing" {
@@ -204,17 +193,6 @@ fn make_kinds(edit pottery: Pottery, kinds: [Kind]) {
   }
 }
 
-// Crosses off each pot on the rack against a wanted one, and adds up the days of the rest.
-fn days_to_make(wanted: [Placed], rack: [Pot]) -> Int {
-  var rest = wanted.map(placed => placed.pot)
-  for racked in rack {
-    at = rest.find_where(pot => prose.kind(pot) == prose.kind(racked)) else continue
-    _ = rest.remove(at)
-  }
-
-  rest.sum(pot => pot.form.days)
-}
-
 test "with any days left, a repeat either spends what the rack lacks, or says how much that is" (
   first: List<Kind>,
   second: List<Kind>,
@@ -229,7 +207,7 @@ test "with any days left, a repeat either spends what the rack lacks, or says ho
   make_kinds(edit pottery, kept)
   _ = say(edit pottery, "fire 1")
 
-  needed = days_to_make(pottery.notebook[1].load(), pottery.rack)
+  needed = missing_pots(pottery.notebook[1].load(), pottery.rack).sum(pot => pot.form.days)
   for left in reverse 0..=40 {
     expect pottery.days_left == left
     var trial = copy pottery
@@ -304,7 +282,7 @@ expect explain_mistake(:misused(:make)).contains("\nClays: earthenware stoneware
 
 // Generated actions seldom name a pot that exists, so this player picks from the ones that do.
 fn random_line(edit rng: random.Rng, pottery: Pottery) -> Text {
-  number = rng.choice(numbers(pottery)) else 1
+  number = rng.choice(unfired_numbers(pottery)) else 1
   square = random_square(edit rng).name()
   coating = Coating.all[rng.below(Coating.all.size)].name
   match rng.below(40) {
@@ -349,10 +327,10 @@ test "a long game keeps its notebook and its pots apart, and can always be read 
 
 // This player scraps and fires often, so that pots of several seasons mix and numbers are reused.
 fn hoarders_line(edit rng: random.Rng, pottery: Pottery) -> Text {
-  number = rng.choice(numbers(pottery)) else 1
+  number = rng.choice(unfired_numbers(pottery)) else 1
   match rng.below(8) {
     0 | 1 => "make 2 {Form.all[rng.below(Form.all.size)].name}"
-    2 => "scrap {number} {rng.choice(numbers(pottery)) else 1}"
+    2 => "scrap {number} {rng.choice(unfired_numbers(pottery)) else 1}"
     3 => "fire 12"
     4 => "repeat {max(pottery.notebook.size, 1)}"
     else => random_line(edit rng, pottery)
@@ -362,19 +340,14 @@ fn hoarders_line(edit rng: random.Rng, pottery: Pottery) -> Text {
 test "the pots made in a season and not scrapped account for just the days that are gone" (
   seed: u32,
 ) {
-  var rng = random.new(seed), pottery = Pottery(1), work = Map<Int, Int>()
+  var rng = random.new(seed), pottery = Pottery(1), ledger = DayLedger {}
   for _ in 0..60 {
     was = copy pottery
     _ = say(edit pottery, hoarders_line(edit rng, was))
     pottery = json.decode_saved<Pottery>(json.encode(pottery))
 
-    if pottery.notebook.size > was.notebook.size { work = Map() }
-    work.retain((number, _) => numbers(pottery).has(number))
-    for pot in pottery.rack + pottery.load.pots.map(placed => placed.pot) {
-      if not numbers(was).has(pot.number) { work[pot.number] = pot.form.days }
-    }
-
-    expect work.values().sum() == 40 - pottery.days_left
+    ledger.record_move(was, pottery)
+    expect pottery.days_left == ledger.days_left()
   }
 }
 

@@ -1,5 +1,6 @@
-import ./helpers { load_of, say }
+import ./helpers { load_of, say, unfired }
 import ./kiln { Load, Placed }
+import ./models { DayLedger }
 import ./pots { Form, Pot }
 import ./pottery { Days }
 
@@ -16,10 +17,6 @@ fn older_game(days_left: Days, racked: [Pot], attempts: [Placed]) -> Text {
   }
 
   json.encode(OlderGame { seed: 1, days_left, rack, load })
-}
-
-fn unfired(pottery: Pottery) -> List<Pot> {
-  pottery.rack + pottery.load.pots.map(placed => placed.pot)
 }
 
 // Tries to fire a single pot, which is a new cup if there's no other.
@@ -74,22 +71,12 @@ test "an older game gets days only for this season's pots, or when no pot is lef
   steps: List<Step>,
 ) {
   var pottery = decode(older_game(days_left, racked, attempts))
-  var allowance = if unfired(pottery).is_empty() { 40 } else { Int(days_left) }
-  var work = Map<Int, Int>()
-  expect pottery.days_left == allowance
+  var ledger = DayLedger { allowance: if unfired(pottery).is_empty() { 40 } else { days_left } }
+  expect pottery.days_left == ledger.days_left()
   for step in steps {
     was = copy pottery
     step.apply(edit pottery)
-    if pottery.notebook.size > was.notebook.size or unfired(pottery).is_empty() {
-      allowance = 40
-      work = Map()
-    }
-
-    work.retain((number, _) => unfired(pottery).any(pot => pot.number == number))
-    for pot in unfired(pottery) {
-      if was.find(pot.number) is none { work[pot.number] = pot.form.days }
-    }
-
-    expect work.values().sum() + pottery.days_left == allowance
+    ledger.record_move(was, pottery)
+    expect pottery.days_left == ledger.days_left()
   }
 }

@@ -1,4 +1,3 @@
-import json
 import random
 import ./finish { Finish, finish_of }
 import ./flame { Exposure }
@@ -218,19 +217,6 @@ test "firings from before the pottery was lost still count" {
   for _ in 0..2 { _ = say(edit pottery, "make cup; place 1 A1; fire 1") }
   expect say(edit pottery, "make cup; place 1 A1; fire 1").contains("LOST")
   expect say(edit pottery, "repeat 1; forecast 10").contains("1264°C, ash 40\n    SAFE: smoke\n")
-}
-
-const old_games = embed "golden/"
-
-test "firings that an older version saved still count" {
-  var pottery = json.decode_saved<Pottery>(old_games[each(0..old_games.size)].1)
-  fired = copy pottery.notebook[0]
-  reply = say(edit pottery, "lift all; repeat 1; forecast {fired.wood}")
-  for sale in fired.sales {
-    Piece { exposure, finish, .. } = sale.piece
-    verdict = if finish.is_success() { "SAFE" } else { "DOOMED" }
-    expect reply.contains(": {exposure.heat}°C, ash {exposure.ash}\n    {verdict}: {finish.name}\n")
-  }
 }
 
 test "with no amount, it tallies each one at which some pot isn't doomed" {

@@ -1,11 +1,12 @@
-// Short ways for tests to build pots and loads, and to play.
+// Short ways for tests to build pots, loads and older saved games, and to play.
+import json
 import random
 import ./command
 import ./draft
 import ./kiln { Load, Placed, Shelf, Square, last_column, row_count }
 import ./play
 import ./pots { Form, Number, Pot }
-import ./pottery { Pottery }
+import ./pottery { Days, Pottery }
 
 pub fn square(name: Str) -> Square { Square.from_name(name) else panic("no square {name}") }
 
@@ -61,6 +62,22 @@ pub fn crowd(edit rng: random.Rng, pots: [Placed], shelf: Shelf) -> List<Placed>
   }
 
   load.pots
+}
+
+data OlderGame { seed: u32, days_left: Days, rack: List<Pot>, load: Load }
+
+OlderGame is json.Json
+
+// The file of a game from before pots had an age, so its days needn't match its pots. The pots are
+// numbered in order, the kiln's first.
+pub fn older_game(days_left: Days, racked: [Pot], attempts: [Placed] = []) -> Text {
+  load = load_of(attempts.first_items(20))
+  var rack = List<Pot>()
+  for pot in racked.first_items(20) {
+    rack.push(Pot { ..pot, number: load.pots.size + rack.size + 1 })
+  }
+
+  json.encode(OlderGame { seed: 1, days_left, rack, load })
 }
 
 // The pots on the rack, and then those in the kiln.

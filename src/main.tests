@@ -1,5 +1,7 @@
 // These tests run the real main on a simulated machine.
 import server/scenarios { check_all_or_nothing, read_file, run_command, start_command, write_file }
+import ./helpers { older_game }
+import ./pots { Pot }
 
 fn with_game(scene: fn()) { scenarios.run(main, autostart: false, scene) }
 
@@ -126,13 +128,8 @@ const whole_season = "With no pots left, you have the whole season again.\n"
 
 // A game from before pots had an age, whose 40 days all went on these platters.
 fn eight_platters() -> Text {
-  platters = [1, 2, 3, 4, 5, 6, 7, 8].map(number => {
-    `{"number":` + "{number}" + `,"form":"platter","clay":"stoneware","coating":"bare"}`
-  })
-
-  `{"seed":1,"finances":{"purse":100,"is_owner":false},"days_left":0,"rack":[`
-    + platters.join(",")
-    + `],"load":{"pots":[]},"notebook":[]}`
+  platter = Pot { number: 1, form: :platter, clay: :stoneware, coating: :bare }
+  older_game(days_left: 0, racked: List.filled(8, platter))
 }
 
 test "an older game goes on after its last pot is scrapped" with scenarios {

@@ -351,42 +351,6 @@ test "the pots made in a season and not scrapped account for just the days that 
   }
 }
 
-// One firing with every form, clay and coating, as the game's first version saved it.
-const old_game: [u8] = embed "golden/first_version.json"
-
-// Retuning the flame or the finishes fails this, since it would spoil players' notebooks.
-test "a notebook that the first version saved still gives its finishes" {
-  var pottery = json.decode_saved<Pottery>(old_game)
-  expect pottery.is_possible()
-
-  _ = say(edit pottery, "repeat 1; fire 12")
-  pieces = pottery.notebook.map(fired => fired.sales.map(sale => sale.piece))
-  expect pieces[0].size == 15 and pieces[1] == pieces[0]
-}
-
-// One firing, and then a jar on the rack and a bowl in the kiln. It was saved before pots had an
-// age, and before a shadow needed a pot in front.
-const second_game: [u8] = embed "golden/second_version.json"
-
-test "in a game that was saved without ages, every pot is an earlier season's" {
-  var pottery = json.decode_saved<Pottery>(second_game)
-  expect pottery.is_possible() and pottery.days_left == 31
-  (number, last) = each((1, 2), (2, 1))
-  expect say(edit pottery, "scrap {number}").contains("give no days back.\n31 days left")
-  expect say(edit pottery, "make jar; scrap {number}").contains("jar: {number}\n31 days left")
-  expect say(edit pottery, "scrap {last}").contains("whole season again.\n40 days left")
-}
-
-test "the whole season comes back only with the last pot, on the rack or in the kiln" {
-  var pottery = json.decode_saved<Pottery>(second_game)
-  expect say(edit pottery, "scrap 1").ends_with("give no days back.\n31 days left at the wheel.\n")
-  expect say(edit pottery, "make cup; scrap 2")
-    .ends_with("give no days back.\n30 days left at the wheel.\n")
-  expect say(edit pottery, "place 1 A1; scrap 1")
-    == "Scrapped:\n  bare stoneware cup: 1\n"
-      + "With no pots left, you have the whole season again.\n40 days left at the wheel.\n"
-}
-
 test "a last scrap that leaves 40 days anyway says nothing of the whole season" {
   var pottery = Pottery(1)
   expect say(edit pottery, "make 3 cups; place 1 A1; fire 1; make bowl; scrap 2; scrap 1 3")
@@ -419,20 +383,6 @@ test "a piece is paid for a shadow only if it's behind another" {
   reply = say(edit pottery, "{moves}; fire 11").words().list().join(" ")
   expect reply.contains("left its shadow") == has_shadow
   expect reply.contains(verdict) and reply.contains(conditions) and pottery.finances.purse == purse
-}
-
-test "an old firing keeps its stray shadow and its price, and repeats without them" {
-  var pottery = json.decode_saved<Pottery>(second_game)
-  expect not say(edit pottery, "lift all; repeat 1; fire 11").contains("shadow")
-  for fired in pottery.notebook {
-    pieces = fired.sales.map(sale => sale.piece)
-    expect pieces.map(piece => (piece.exposure.heat, piece.exposure.ash, piece.finish))
-      == [(1227, 29, :ashglass), (1217, 35, :ashglass)]
-  }
-
-  page = say(edit pottery, "notebook 1")
-  expect pottery.notebook.size == 2 and page.contains("134 coins") and page.contains("shadow")
-  expect say(edit pottery, "notebook ashglass").contains("platter, worth 134")
 }
 
 test "a piece that lands right at a limit gets that limit's finish" {

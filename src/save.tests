@@ -1,22 +1,69 @@
-import ./helpers { load_of, say, unfired }
-import ./kiln { Load, Placed }
+import ./helpers { older_game, say, unfired }
+import ./kiln { Placed }
+import ./market { Piece }
 import ./models { DayLedger }
 import ./pots { Form, Pot }
 import ./pottery { Days }
 
-// A game as it was saved before pots had an age, so its days needn't match its pots.
-data OlderGame { seed: u32, days_left: Days, rack: List<Pot>, load: Load }
+// One firing with every form, clay and coating, as the game's first version saved it.
+const first_version: [u8] = embed "golden/first_version.json"
 
-OlderGame is json.Json
+// One firing, and then a jar on the rack and a bowl in the kiln. It was saved before pots had an
+// age, and before a shadow needed a pot in front.
+const second_version: [u8] = embed "golden/second_version.json"
 
-fn older_game(days_left: Days, racked: [Pot], attempts: [Placed]) -> Text {
-  load = load_of(attempts.first_items(20))
-  var rack = List<Pot>()
-  for pot in racked.first_items(20) {
-    rack.push(Pot { ..pot, number: load.pots.size + rack.size + 1 })
+// Retuning the flame or the finishes fails this, since it would spoil players' notebooks.
+test "a notebook that the first version saved still gives its finishes" {
+  var pottery = decode(first_version)
+  expect pottery.is_possible()
+
+  _ = say(edit pottery, "repeat 1; fire 12")
+  pieces = pottery.notebook.map(fired => fired.sales.map(sale => sale.piece))
+  expect pieces[0].size == 15 and pieces[1] == pieces[0]
+}
+
+test "an old firing keeps its stray shadow and its price, and repeats without them" {
+  var pottery = decode(second_version)
+  expect not say(edit pottery, "lift all; repeat 1; fire 11").contains("shadow")
+  for fired in pottery.notebook {
+    pieces = fired.sales.map(sale => sale.piece)
+    expect pieces.map(piece => (piece.exposure.heat, piece.exposure.ash, piece.finish))
+      == [(1227, 29, :ashglass), (1217, 35, :ashglass)]
   }
 
-  json.encode(OlderGame { seed: 1, days_left, rack, load })
+  page = say(edit pottery, "notebook 1")
+  expect pottery.notebook.size == 2 and page.contains("134 coins") and page.contains("shadow")
+  expect say(edit pottery, "notebook ashglass").contains("platter, worth 134")
+}
+
+test "firings that an older version saved still count in a forecast" {
+  var pottery = decode(each(first_version, second_version))
+  fired = copy pottery.notebook[0]
+  reply = say(edit pottery, "lift all; repeat 1; forecast {fired.wood}")
+  for sale in fired.sales {
+    Piece { exposure, finish, .. } = sale.piece
+    verdict = if finish.is_success() { "SAFE" } else { "DOOMED" }
+    expect reply.contains(": {exposure.heat}°C, ash {exposure.ash}\n    {verdict}: {finish.name}\n")
+  }
+}
+
+test "in a game that was saved without ages, every pot is an earlier season's" {
+  var pottery = decode(second_version)
+  expect pottery.is_possible() and pottery.days_left == 31
+  (number, last) = each((1, 2), (2, 1))
+  expect say(edit pottery, "scrap {number}").contains("give no days back.\n31 days left")
+  expect say(edit pottery, "make jar; scrap {number}").contains("jar: {number}\n31 days left")
+  expect say(edit pottery, "scrap {last}").contains("whole season again.\n40 days left")
+}
+
+test "the whole season comes back only with the last pot, on the rack or in the kiln" {
+  var pottery = decode(second_version)
+  expect say(edit pottery, "scrap 1").ends_with("give no days back.\n31 days left at the wheel.\n")
+  expect say(edit pottery, "make cup; scrap 2")
+    .ends_with("give no days back.\n30 days left at the wheel.\n")
+  expect say(edit pottery, "place 1 A1; scrap 1")
+    == "Scrapped:\n  bare stoneware cup: 1\n"
+      + "With no pots left, you have the whole season again.\n40 days left at the wheel.\n"
 }
 
 // Tries to fire a single pot, which is a new cup if there's no other.

@@ -1,3 +1,6 @@
+import ./helpers { say }
+import ./pottery { Pottery }
+
 test "one celadon cup, from the coldest corner to the hottest" {
   heats = [1129, 1130, 1194, 1195, 1310, 1311]
   expect heats.map(heat => finish_of(:stoneware, :celadon, heat, 0))
@@ -40,6 +43,19 @@ test "the hint for a finish names the coating that gives it" {
       }
     }
   }
+}
+
+test "a piece that lands right at a limit gets that limit's finish" {
+  (moves, heat, ash, expected, price) = each(
+    ("make cup; place 1 M4; fire 9", 1183, 25, Finish.crusted, 0),
+    ("make cup tenmoku; place 1 A3; fire 13", 1299, 22, Finish.fused, 0),
+    ("make cup; make cup tenmoku; place 1 G1 2 G2; fire 13", 1260, 5, Finish.oilspot, 24),
+  )
+  var pottery = Pottery(1)
+  _ = say(edit pottery, moves)
+  sale = pottery.notebook[0].sales.last() else panic("nothing was fired")
+  expect sale.piece.exposure.heat == heat and sale.piece.exposure.ash == ash
+  expect sale.piece.finish == expected and sale.price == price
 }
 
 // The limits that players aim for, and that their notebooks rely on. They repeat the code's numbers

@@ -5,7 +5,7 @@ import ./command
 import ./draft
 import ./kiln { Load, Placed, Shelf, Square, last_column, row_count }
 import ./play
-import ./pots { Form, Number, Pot }
+import ./pots { Coating, Form, Number, Pot }
 import ./pottery { Days, Pottery }
 
 pub fn square(name: Str) -> Square { Square.from_name(name) else panic("no square {name}") }
@@ -99,4 +99,24 @@ pub fn say(edit pottery: Pottery, lines: Str) -> Text {
   }
 
   reply
+}
+
+// Generated actions seldom name a pot that exists, so this player picks from the ones that do.
+pub fn random_line(edit rng: random.Rng, pottery: Pottery) -> Text {
+  number = rng.choice(unfired_numbers(pottery)) else 1
+  corner = random_square(edit rng).name()
+  coating = Coating.all[rng.below(Coating.all.size)].name
+  match rng.below(40) {
+    0..=9 => "make {Form.all[rng.below(Form.all.size)].name} {coating}"
+    10..=22 => "place {number} {corner}"
+    23..=29 => "place {number} {corner} turned"
+    30 | 31 => "coat {number} {coating}"
+    32 => "lift {number}"
+    33 => "scrap {number}"
+    34 => "stack"
+    35 => "repeat {1 + rng.below(3)}"
+    36 => "notebook {1 + rng.below(3)}"
+    37 => "status"
+    else => "fire {1 + rng.below(20)}"
+  }
 }

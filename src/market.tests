@@ -1,5 +1,6 @@
-import ./helpers { bare }
+import ./helpers { bare, say }
 import ./pots { Form, Number }
+import ./pottery { Pottery }
 
 fn piece(number: Number, form: Form, finish: Finish, heat: Int = 1220) -> Piece {
   Piece { placed: bare(number, form, "K1"), exposure: Exposure { heat, ash: 0 }, finish }
@@ -45,4 +46,27 @@ test "an order's bonus is paid once, for the right form and finish" {
   expect prices(pieces) == [135, 60, 56, 42]
   expect prices(pieces, [], [Order { customer: :poet, form: :bowl, finish: :jade }])
     == [135, 130, 56, 42]
+}
+
+test "a piece is paid for a shadow only if it's behind another" {
+  (moves, heading, conditions, has_shadow, purse) = each(
+    (
+      "make cup; make platter; place 1 L5 2 M7",
+      "ASHGLASS (glassy) 103 coins",
+      "1217°C, ash 35, at M7, with nothing in front.",
+      false,
+      42,
+    ),
+    (
+      "make bowl; make cup; place 1 L7 2 M5",
+      "SESAME (pale) 49 coins",
+      "at L7, partly behind cup 2.",
+      true,
+      -8,
+    ),
+  )
+  var pottery = Pottery(1)
+  reply = say(edit pottery, "{moves}; fire 11").words().list().join(" ")
+  expect reply.contains("left its shadow") == has_shadow
+  expect reply.contains(heading) and reply.contains(conditions) and pottery.finances.purse == purse
 }

@@ -1,8 +1,10 @@
 import ./finish { finish_of }
 import ./flame { Flow, max_wood }
-import ./helpers { bare, cups, load_of }
+import ./helpers { bare, cups, load_of, say }
 import ./kiln { Placed }
+import ./play { status }
 import ./pots { Clay, Coating }
+import ./pottery { Pottery }
 
 test "a season's orders are for different, sound finishes" (seed: u32, season: u16) {
   [first, second] = for_season(seed, season) else panic("there should be two")
@@ -34,4 +36,16 @@ fn add_finishes(edit reached: Set<Finish>, pots: [Placed]) {
       }
     }
   }
+}
+
+test "the order that status shows is paid once, and lapses with its season" {
+  var pottery = Pottery(35)
+  expect status(pottery).contains("one smoke cup (shino), for 48 extra.")
+
+  _ = say(edit pottery, "make 2 cups shino; place 1 G1 2 I1; fire 10")
+  expect not status(pottery).contains("smoke cup")
+
+  _ = say(edit pottery, "repeat 1; fire 10")
+  expect pottery.notebook.flat_map(fired => fired.sales.map(sale => sale.price))
+    == [20 + 48, 19, 18, 17]
 }

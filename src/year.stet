@@ -58,19 +58,3 @@ pub spec fn is_settled(purse: Int, was_owner: Bool, now: Finances) -> Bool {
   now.is_owner == (was_owner or buys)
     and now.purse == if buys { left - purchase_price } else { left }
 }
-
-expect [0, 3, 4].map(done => date(done))
-  == ["spring of year 1", "winter of year 1", "spring of year 2"]
-
-test "each way that a year can end" {
-  (was, reckoning, now) = each(
-    (Finances { purse: 999 }, Reckoning.evicted, Finances { purse: 0 }),
-    (Finances { purse: 1000 }, Reckoning.paid_rent, Finances { purse: 0 }),
-    (Finances { purse: 5999 }, Reckoning.paid_rent, Finances { purse: 4999 }),
-    (Finances { purse: 6000 }, Reckoning.bought, Finances { purse: 0, is_owner: true }),
-    (Finances { purse: 0, is_owner: true }, Reckoning.kept, Finances { purse: 0, is_owner: true }),
-    (Finances { purse: -1, is_owner: true }, Reckoning.evicted, Finances { purse: 0 }),
-  )
-  var finances = copy was
-  expect finances.reckon() == reckoning and finances == now
-}

@@ -1,6 +1,4 @@
-import json
-import random
-import ./helpers { random_line, say, unfired, unfired_numbers }
+import ./helpers { say, unfired, unfired_numbers }
 import ./models { missing_pots }
 
 test "a command that fails partway does nothing, and says why" {
@@ -61,28 +59,3 @@ test "no pot is lost or doubled, and the purse moves by what the unloading says"
 }
 
 expect explain_mistake(:misused(:make)).contains("\nClays: earthenware stoneware porcelain\n")
-
-test "a long game keeps its notebook and its pots apart, and can always be read back" {
-  var rng = random.new(each(0..4)), pottery = Pottery(1)
-  for _ in 0..400 {
-    was = copy pottery
-    reply = say(edit pottery, random_line(edit rng, was))
-    expect not reply.is_empty() and pottery.is_possible()
-    expect pottery.notebook[..was.notebook.size] == was.notebook
-
-    var covered = Set<(Shelf, Int, Int)>()
-    for placed in pottery.load.pots {
-      for row in placed.corner.row..placed.corner.row + placed.rows() {
-        for column in placed.corner.column..placed.corner.column + placed.columns() {
-          expect row < 5
-            and 1 <= column <= 8
-            and not covered.has((placed.corner.shelf, row, column))
-          covered.add((placed.corner.shelf, row, column))
-        }
-      }
-    }
-  }
-
-  expect pottery.notebook.size > 4
-  expect json.decode_saved<Pottery>(json.encode(pottery)) == pottery
-}

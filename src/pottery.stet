@@ -64,24 +64,6 @@ pub Pottery is Json { is_saved = true }
 
 pub fn Pottery.new(seed: u32) -> Pottery { Pottery { seed, load: Load() } }
 
-// Checks a saved game for what its types don't rule out, since the file may have been edited.
-pub fn Pottery.is_possible(self) -> Bool {
-  is_modest(@finances.purse) and @notebook.all(fired => is_possible_firing(fired))
-}
-
-fn is_possible_firing(fired: Firing) -> Bool {
-  var load = Load()
-  for sale in fired.sales {
-    if not (is_modest(sale.price) and 0 <= sale.demand_percent <= 100) { return false }
-    load.set(sale.piece.placed) catch _ { return false }
-  }
-
-  load.pots.size == fired.sales.size
-}
-
-// No game comes near this much money, and sums of such amounts can't overflow.
-fn is_modest(coins: Int) -> Bool { -(1 << 50) < coins < 1 << 50 }
-
 pub fn Pottery.find(self, number: Number) -> Pot? {
   @rack.first_where(pot => pot.number == number) else @load.find(number)?.pot
 }

@@ -2,6 +2,8 @@
 // announced, so two windows on one file play the same game.
 import io
 import json
+import ./firing { Firing }
+import ./kiln { Load }
 import ./pottery { Pottery, has_pots_or_all_days }
 
 // The reason is a LogLine, since a Text would be quoted and escaped when it's reported.
@@ -14,13 +16,31 @@ fn decode(contents: [u8]) -> Pottery {
     fail Unreadable { reason: e.text() }
   }
 
-  if not pottery.is_possible() {
+  if not is_possible(pottery) {
     fail Unreadable { reason: "no game could have reached that state" }
   }
 
   pottery.restore_days_if_empty()
   pottery
 }
+
+// Checks a saved game for what its types don't rule out, since the file may have been edited.
+fn is_possible(pottery: Pottery) -> Bool {
+  is_modest(pottery.finances.purse) and pottery.notebook.all(fired => is_possible_firing(fired))
+}
+
+fn is_possible_firing(fired: Firing) -> Bool {
+  var load = Load()
+  for sale in fired.sales {
+    if not (is_modest(sale.price) and 0 <= sale.demand_percent <= 100) { return false }
+    load.set(sale.piece.placed) catch _ { return false }
+  }
+
+  load.pots.size == fired.sales.size
+}
+
+// No game comes near this much money, and sums of such amounts can't overflow.
+fn is_modest(coins: Int) -> Bool { -(1 << 50) < coins < 1 << 50 }
 
 fn encode(pottery: Pottery) -> List<u8> { json.encode(pottery).into_bytes() }
 

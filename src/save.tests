@@ -1,9 +1,35 @@
-import ./helpers { older_game, say, unfired }
-import ./kiln { Placed }
+import random
+import ./helpers { older_game, random_line, say, unfired }
+import ./kiln { Placed, Shelf }
 import ./market { Piece }
 import ./models { DayLedger }
 import ./pots { Form, Pot }
 import ./pottery { Days }
+
+test "a long game keeps its notebook and its pots apart, and can always be read back" {
+  var rng = random.new(each(0..4)), pottery = Pottery(1)
+  for _ in 0..400 {
+    was = copy pottery
+    reply = say(edit pottery, random_line(edit rng, was))
+    expect not reply.is_empty() and is_possible(pottery)
+    expect pottery.notebook[..was.notebook.size] == was.notebook
+
+    var covered = Set<(Shelf, Int, Int)>()
+    for placed in pottery.load.pots {
+      for row in placed.corner.row..placed.corner.row + placed.rows() {
+        for column in placed.corner.column..placed.corner.column + placed.columns() {
+          expect row < 5
+            and 1 <= column <= 8
+            and not covered.has((placed.corner.shelf, row, column))
+          covered.add((placed.corner.shelf, row, column))
+        }
+      }
+    }
+  }
+
+  expect pottery.notebook.size > 4
+  expect json.decode_saved<Pottery>(json.encode(pottery)) == pottery
+}
 
 // One firing with every form, clay and coating, as the game's first version saved it.
 const first_version: [u8] = embed "golden/first_version.json"
@@ -15,7 +41,7 @@ const second_version: [u8] = embed "golden/second_version.json"
 // Retuning the flame or the finishes fails this, since it would spoil players' notebooks.
 test "a notebook that the first version saved still gives its finishes" {
   var pottery = decode(first_version)
-  expect pottery.is_possible()
+  expect is_possible(pottery)
 
   _ = say(edit pottery, "repeat 1; fire 12")
   pieces = pottery.notebook.map(fired => fired.sales.map(sale => sale.piece))
@@ -49,7 +75,7 @@ test "firings that an older version saved still count in a forecast" {
 
 test "in a game that was saved without ages, every pot is an earlier season's" {
   var pottery = decode(second_version)
-  expect pottery.is_possible() and pottery.days_left == 31
+  expect is_possible(pottery) and pottery.days_left == 31
   (number, last) = each((1, 2), (2, 1))
   expect say(edit pottery, "scrap {number}").contains("give no days back.\n31 days left")
   expect say(edit pottery, "make jar; scrap {number}").contains("jar: {number}\n31 days left")

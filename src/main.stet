@@ -1,10 +1,11 @@
 // Reads a command from each line of standard input, and prints the reply.
 import cli
 import io
+import ./books { is_one_move_on }
 import ./command
 import ./guide
 import ./play
-import ./pottery { has_pots_or_all_days, is_one_move_on }
+import ./pottery { has_pots_or_all_days }
 import ./save
 
 // Once a game has begun, whichever command saves it, the purse and the notebook are those that were

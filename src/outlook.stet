@@ -1,4 +1,5 @@
 // What a potter can tell about a load before it's fired.
+import ./books
 import ./finish { Finish, dusted_ash, finish_of, thick_ash }
 import ./firing { Firing }
 import ./flame { Exposure, Flow, Wood }
@@ -200,7 +201,7 @@ spec fn came_true(ahead: Outlook, piece: Piece, notebook: [Firing]) -> Bool {
 
 // If the load is then fired with that wood, each piece comes out as it was forecast.
 pub proof fn a_forecast_is_never_wrong(was: Pottery, wood: Wood, now: Pottery) {
-  require pottery.is_fired(was, now, wood)
+  require books.is_fired(was, now, wood)
   claim every i, ahead in foresee(was.load, wood, was.notebook) {
     came_true(ahead, now.notebook[was.notebook.size].sales[i].piece, was.notebook)
   }
@@ -221,7 +222,7 @@ pub proof fn just_the_right_orders_are_shown(game: Pottery, wood: Wood, order: O
 // If the load is then fired with that wood, a piece that fills an order was pointed out for it,
 // unless its finish is new. It fetches that order's bonus on top of what any buyer would pay.
 pub proof fn a_filled_order_was_foreseen(was: Pottery, wood: Wood, now: Pottery) {
-  require pottery.is_fired(was, now, wood)
+  require books.is_fired(was, now, wood)
   claim every i, ahead in foresee(was.load, wood, was.notebook) {
     sale = now.notebook[was.notebook.size].sales[i]
     if sale.order is some(order) {

@@ -1,5 +1,6 @@
 // Carries out a command, and words the reply.
 import ./apprentice
+import ./books { is_fired, keeps_books }
 import ./command { Action, Batch, Mistake, Move, Query, Verb }
 import ./draft
 import ./drawing
@@ -13,7 +14,7 @@ import ./market
 import ./notebook
 import ./outlook
 import ./pots { Clay, Coating, Form, Number, Pot, max_number }
-import ./pottery { Pottery, Refusal, days_per_season, is_fired, is_same_load, keeps_books }
+import ./pottery { Pottery, Refusal, days_per_season, is_same_load }
 import ./prose
 import ./unloading
 import ./year { Reckoning }

@@ -1,5 +1,6 @@
 // The state of a game, and each thing that the player can do to it.
 import json { Json }
+import ./books
 import ./draft
 import ./finish { Finish }
 import ./firing { Firing }
@@ -282,7 +283,7 @@ pub fn Pottery.fire(edit self, wood: Wood) -> Unloaded {
       and if result.reckoning == :evicted { @rack.is_empty() } else { @rack == old @rack }
   }
 
-  claim if succeeds { is_fired(old self, self, wood) }
+  claim if succeeds { books.is_fired(old self, self, wood) }
 
   claim if succeeds { (result.reckoning is not none) == (@notebook.size % 4 == 0) }
   claim if succeeds {
@@ -333,63 +334,4 @@ spec fn has_pot(pottery: Pottery, number: Number) -> Bool {
 // A season only ends with a firing, so a potter needs a pot, or the days to make one.
 pub spec fn has_pots_or_all_days(pottery: Pottery) -> Bool {
   pottery.rack.size + pottery.load.pots.size > 0 or pottery.days_left == 40
-}
-
-// The two things that a move can do to the purse and the notebook.
-
-pub spec fn keeps_books(was: Pottery, now: Pottery) -> Bool {
-  now.finances == was.finances and now.notebook == was.notebook
-}
-
-// The notebook has gained a true record of the load, and the purse what that record says. Buyers
-// remember the firing before, and the orders are those of the season that has ended.
-pub spec fn is_fired(was: Pottery, now: Pottery, wood: Wood) -> Bool {
-  fired = now.notebook.last() else return false
-  earned = purse_after(was, fired)
-  now.notebook == was.notebook + [fired]
-    and now.load.pots.is_empty()
-    and (if is_lost(was, now) { now.rack.is_empty() } else { now.rack == was.rack })
-    and draft.has_route(was.load.pots)
-    and fired.wood == wood
-    and firing.is_record_of(fired, was.load)
-    and market.are_sold_by_the_rules(fired.sales, was.recent_finishes(), was.orders())
-    and if now.notebook.size % 4 == 0 {
-      year.is_settled(earned, was.finances.is_owner, now.finances)
-    } else {
-      now.finances.purse == earned and now.finances.is_owner == was.finances.is_owner
-    }
-}
-
-// The purse once a firing is sold and paid for, before any rent.
-spec fn purse_after(was: Pottery, fired: Firing) -> Int {
-  was.finances.purse
-    + fired.sales.sum(sale => sale.price)
-    - fired.sales.sum(sale => sale.piece.placed.pot.cost())
-    - fired.wood * firing.wood_price
-}
-
-// The firing that led from `was` to `now` ended a year, with less than was owed.
-spec fn is_lost(was: Pottery, now: Pottery) -> Bool {
-  fired = now.notebook.last() else return false
-  now.notebook.size % 4 == 0 and year.falls_short(purse_after(was, fired), was.finances.is_owner)
-}
-
-pub spec fn is_one_move_on(was: Pottery, now: Pottery) -> Bool {
-  keeps_books(was, now) or (now.notebook.last() is some(fired) and is_fired(was, now, fired.wood))
-}
-
-// Of any two potters who end a year, one who loses the pottery has no more than one who keeps it.
-pub proof fn losing_never_beats_keeping(
-  loser: Pottery,
-  losers_wood: Wood,
-  lost: Pottery,
-  keeper: Pottery,
-  keepers_wood: Wood,
-  kept: Pottery,
-) {
-  require is_fired(loser, lost, losers_wood), is_lost(loser, lost)
-  require is_fired(keeper, kept, keepers_wood), not is_lost(keeper, kept)
-  require kept.notebook.size % 4 == 0
-  claim lost.finances.purse <= kept.finances.purse
-  claim lost.rack.size + lost.load.pots.size <= kept.rack.size + kept.load.pots.size
 }

@@ -11,7 +11,7 @@ pub fn Pottery.repeat(edit self, index: Int) -> Wood {
   }
 
   // The days that it asks for are those that it spends, and it's never stopped partway for more.
-  spec work = days_lacking((old @notebook).get(index)?.load() else [], old @rack)
+  spec work = days_for_load((old @notebook).get(index)?.load() else [], old @rack)
   claim if succeeds { @days_left == old @days_left - work }
   claim never fails Refusal.no_time(_)
   claim (fails Refusal.no_time_to_repeat(_, _))
@@ -24,14 +24,14 @@ pub fn Pottery.repeat(edit self, index: Int) -> Wood {
   if not @load.pots.is_empty() { fail Refusal.kiln_in_use }
 
   wanted = earlier.load()
-  needed = days_lacking(wanted, @rack)
+  needed = days_for_load(wanted, @rack)
   if needed > @days_left { fail Refusal.no_time_to_repeat(needed, @days_left) }
 
   for at, placed in wanted {
     invariant is_same_load(@load.pots, wanted[..at])
     invariant keeps_time(old self, self)
     invariant every number: Number { has_pot(self, number) or not has_pot(old self, number) }
-    invariant @days_left == old @days_left - days_to_supply_first(wanted, at, old @rack)
+    invariant @days_left == old @days_left - days_for_first_pots(wanted, at, old @rack)
     invariant every kind: Pot {
       count_like(@rack, kind)
         == max(count_like(old @rack, kind) - wanted[..at].count(done => done.pot.is_like(kind)), 0)
@@ -61,27 +61,27 @@ fn Pottery.place_like(edit self, placed: Placed) {
   Pot { form, clay, coating, .. } = placed.pot
   ready = @rack.first_where(pot => pot.is_like(placed.pot))
   pot = if ready is some(racked) { racked } else { @make(form, clay, coating) }
-  spec racked = @rack
+  spec rack_before = @rack
   proof taking_one_out(@rack, pot)
   @place(pot.number, placed.corner, placed.is_turned)
-  prove @rack == racked.filter(other => other.number != pot.number)
+  prove @rack == rack_before.filter(other => other.number != pot.number)
   prove every kind: Pot {
-    count_like(@rack, kind) == count_like(racked, kind) - Int(pot.is_like(kind))
+    count_like(@rack, kind) == count_like(rack_before, kind) - Int(pot.is_like(kind))
   }
 }
 
 // The days that it would take to make those of the wanted pots that the rack can't supply.
-fn days_lacking(wanted: [Placed], rack: [Pot]) -> Int {
-  claim result == days_to_supply_first(wanted, wanted.size, rack)
+fn days_for_load(wanted: [Placed], rack: [Pot]) -> Int {
+  claim result == days_for_first_pots(wanted, wanted.size, rack)
 
   var days = 0
-  for at in 0..wanted.size { days += days_to_supply(wanted, at, rack) }
+  for at in 0..wanted.size { days += days_for_pot(wanted, at, rack) }
 
   days
 }
 
 // A wanted pot takes no days if the rack still has its like, after those before it have had theirs.
-fn days_to_supply(wanted: [Placed], at: Size, rack: [Pot]) -> Int {
+fn days_for_pot(wanted: [Placed], at: Size, rack: [Pot]) -> Int {
   pot = wanted[at].pot
   taken = wanted[..at].count(placed => placed.pot.is_like(pot))
   if count_like(rack, pot) > taken { 0 } else { pot.form.days }
@@ -89,19 +89,26 @@ fn days_to_supply(wanted: [Placed], at: Size, rack: [Pot]) -> Int {
 
 fn count_like(pots: [Pot], kind: Pot) -> Int { pots.count(pot => pot.is_like(kind)) }
 
-// Why a repeat spends just the days that `days_lacking` counts.
+// The same pots in the same places, though they may be numbered differently.
+pub spec fn is_same_load(a: [Placed], b: [Placed]) -> Bool {
+  a.size == b.size and every i, placed in a {
+    placed == Placed { ..b[i], pot: Pot { ..b[i].pot, number: placed.pot.number } }
+  }
+}
+
+// Why a repeat spends just the days that `days_for_load` counts.
 
 // The days for the first `count` of the wanted pots.
-spec fn days_to_supply_first(wanted: [Placed], count: Int, rack: [Pot]) -> Int {
+spec fn days_for_first_pots(wanted: [Placed], count: Int, rack: [Pot]) -> Int {
   claim result >= 0
 
   if count <= 0 or count > wanted.size { return 0 }
-  days_to_supply_first(wanted, count - 1, rack) + days_to_supply(wanted, count - 1, rack)
+  days_for_first_pots(wanted, count - 1, rack) + days_for_pot(wanted, count - 1, rack)
 }
 
 proof fn more_pots_take_more_days(wanted: [Placed], few: Int, many: Int, rack: [Pot]) {
   require 0 <= few <= many <= wanted.size
-  claim days_to_supply_first(wanted, few, rack) <= days_to_supply_first(wanted, many, rack)
+  claim days_for_first_pots(wanted, few, rack) <= days_for_first_pots(wanted, many, rack)
   decreases many
 
   if few < many { more_pots_take_more_days(wanted, few, many - 1, rack) }
@@ -116,12 +123,5 @@ proof fn taking_one_out(rack: [Pot], taken: Pot) {
   claim every kind: Pot {
     rack.filter(pot => pot.number != taken.number).count(pot => pot.is_like(kind))
       == rack.count(pot => pot.is_like(kind)) - Int(taken.is_like(kind))
-  }
-}
-
-// The same pots in the same places, though they may be numbered differently.
-pub spec fn is_same_load(a: [Placed], b: [Placed]) -> Bool {
-  a.size == b.size and every i, placed in a {
-    placed == Placed { ..b[i], pot: Pot { ..b[i].pot, number: placed.pot.number } }
   }
 }

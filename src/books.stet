@@ -6,7 +6,7 @@ import ./firing { Firing }
 import ./flame { Wood }
 import ./market
 import ./pottery { Pottery }
-import ./year
+import ./year { Reckoning }
 
 pub spec fn keeps_books(was: Pottery, now: Pottery) -> Bool {
   now.finances == was.finances and now.notebook == was.notebook
@@ -37,6 +37,12 @@ spec fn purse_after(was: Pottery, fired: Firing) -> Int {
     + fired.sales.sum(sale => sale.price)
     - fired.sales.sum(sale => sale.piece.placed.pot.cost())
     - fired.wood * firing.wood_price
+}
+
+// How the year ends, if this firing is its last.
+pub spec fn reckoning_after(was: Pottery, fired: Firing) -> Reckoning? {
+  if (was.notebook.size + 1) % 4 != 0 { return none }
+  year.reckoning_for(purse_after(was, fired), was.finances.is_owner)
 }
 
 // The firing that led from `was` to `now` ended a year, with less than was owed.

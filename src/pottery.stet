@@ -150,31 +150,16 @@ pub data Unloaded { firing: Firing, reckoning: Reckoning? }
 pub fn Pottery.fire(edit self, wood: Wood) -> Unloaded {
   claim succeeds == (draft.has_route(old @load.pots) and not (old @load.pots).is_empty())
   claim if fails { identical(self, old self) }
-  claim if succeeds {
-    firing.is_record_of(result.firing, old @load)
-      and result.firing.wood == wood
-      and @notebook == old @notebook + [result.firing]
-      and @load.pots.is_empty()
-      and @days_left == 40
-      and @made_this_season.is_empty()
-      and if result.reckoning == :evicted { @rack.is_empty() } else { @rack == old @rack }
-  }
-
   claim if succeeds { books.is_fired(old self, self, wood) }
 
-  claim if succeeds { (result.reckoning is not none) == (@notebook.size % 4 == 0) }
+  // It returns the notebook's new entry, and how the year ended.
+  claim if succeeds { @notebook.last() == result.firing }
   claim if succeeds {
-    earned = old @finances.purse
-      + result.firing.sales.sum(sale => sale.price)
-      - result.firing.sales.sum(sale => sale.piece.placed.pot.cost())
-      - wood * firing.wood_price
-    match result.reckoning {
-      none | some(:kept) => @finances.purse == earned
-      some(:paid_rent) => @finances.purse == earned - year.rent
-      some(:bought) => @finances.purse == earned - year.rent - year.purchase_price
-      some(:evicted) => @finances.purse == 0 and earned < year.rent
-    }
+    result.reckoning == books.reckoning_after(old self, result.firing)
   }
+
+  // The new season has all its days, and no pots of its own yet.
+  claim if succeeds { @days_left == 40 and @made_this_season.is_empty() }
 
   if firing.unfit(@load) is some(reason) { fail reason }
 

@@ -49,6 +49,12 @@ pub spec fn falls_short(purse: Int, is_owner: Bool) -> Bool {
   purse < if is_owner { 0 } else { rent }
 }
 
+// How the year ends for a potter with this purse.
+pub spec fn reckoning_for(purse: Int, is_owner: Bool) -> Reckoning {
+  if falls_short(purse, is_owner) { return :evicted }
+  if is_owner { :kept } else if purse - rent >= purchase_price { :bought } else { :paid_rent }
+}
+
 // Whether `now` is what's left to a potter who ended the year with this purse.
 pub spec fn is_settled(purse: Int, was_owner: Bool, now: Finances) -> Bool {
   if falls_short(purse, was_owner) { return now.purse == 0 and not now.is_owner }

@@ -86,13 +86,12 @@ fn make(edit pottery: Pottery, batch: Batch) -> Text {
 }
 
 fn scrap(edit pottery: Pottery, numbers: [Number]) -> Text {
-  are_all_new = numbers.all(number => pottery.made_this_season.has(number))
-  days_back = numbers.sum(number => pottery.made_this_season.get(number)?.days else 0)
-  usual_days = pottery.days_left + days_back
-  var text = list("Scrapped", numbers.map(number => pottery.scrap(number)))
-  if pottery.days_left > usual_days {
+  scrapped = numbers.map(number => pottery.scrap(number))
+  refunds = scrapped.map(gone => gone.refund)
+  var text = list("Scrapped", scrapped.map(gone => gone.pot))
+  if refunds.has(:whole_season) {
     text.add("With no pots left, you have the whole season again.\n")
-  } else if not are_all_new {
+  } else if refunds.has(:no_days) {
     text.add("Pots from an earlier season give no days back.\n")
   }
 

@@ -35,7 +35,7 @@ pub type Pottery {
   pub readonly notebook: List<Firing> = [],
 
   // Every other unfired pot is an earlier season's, as are all those in a game saved without this.
-  pub readonly made_this_season: Map<Number, Form> = Map(),
+  made_this_season: Map<Number, Form> = Map(),
 }
   // This season's pots and the days that are left never come to more than a season.
   claim @days_left + @made_this_season.values().sum(form => form.days) <= days_per_season
@@ -94,22 +94,41 @@ pub fn Pottery.coat(edit self, number: Number, coating: Coating) -> Pot {
   pot
 }
 
-// Gives the pot's days back, if it was made this season, and all of them if it was the last.
-pub fn Pottery.scrap(edit self, number: Number) -> Pot {
+// What a scrap gave back. A pot gives its days only if it was made this season.
+pub type Refund = its_days | no_days | whole_season
+
+pub data Scrapped { pot: Pot, refund: Refund }
+
+pub fn Pottery.scrap(edit self, number: Number) -> Scrapped {
   pot = @find(number) else fail Refusal.no_such_pot(number)
   @load.remove(number)
   @rack.retain(racked => racked.number != number)
-  if @made_this_season.swap_remove(number) is some(form) { @days_left += form.days }
-  @restore_days_if_empty()
-  pot
+
+  var refund = Refund.no_days
+  if @made_this_season.swap_remove(number) is some(form) {
+    @days_left += form.days
+    refund = :its_days
+  }
+
+  if @is_owed_whole_season() {
+    @days_left = days_per_season
+    refund = :whole_season
+  }
+
+  Scrapped { pot, refund }
 }
 
 // A potter with no pots has the whole season. Only a game that was saved before pots had an age can
 // be short of it, since its days went on pots that don't give them back.
+fn Pottery.is_owed_whole_season(self) -> Bool {
+  @rack.is_empty() and @load.pots.is_empty() and @days_left < days_per_season
+}
+
+// Mends a game that an older version saved with no pots, and short of days.
 pub fn Pottery.restore_days_if_empty(edit self) {
   claim identical(self, Pottery { ..old self, days_left: @days_left })
 
-  if @rack.is_empty() and @load.pots.is_empty() { @days_left = days_per_season }
+  if @is_owed_whole_season() { @days_left = days_per_season }
 }
 
 pub fn Pottery.place(edit self, number: Number, corner: Square, is_turned: Bool) {

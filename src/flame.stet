@@ -1,5 +1,9 @@
 // How flame and ash travel through a load. It's all whole numbers with no chance in it, so that a
 // load that's repeated is repeated exactly.
+//
+// Don't retune any number here. A firing in a player's notebook has to give the same heat, ash and
+// finishes when it's repeated, however old it is. Even the order of the sums matters, since each
+// division rounds down. save.tests repeats firings that older versions saved.
 import ./draft { Direction }
 import ./kiln { Placed, Shelf, Square, last_column, row_count }
 
@@ -50,7 +54,7 @@ fn catch_by_pot(stream: Stream, direction: Direction) -> Stream {
 
 // Where the flame went. It doesn't depend on the wood, which only sets how fierce it is.
 pub type Flow {
-  pots: List<Placed> = [],
+  pots: List<Placed> = [],              // kept just for `has_shadow`, to see what stands in front
   passed: Map<Square, Stream> = Map(),  // what went through each clear square
   caught: Map<Square, Stream> = Map(),  // what each square of a pot took
 }
@@ -86,6 +90,10 @@ pub fn Flow.new(pots: [Placed]) -> Flow {
   flow
 }
 
+// Any shelf that draws has this much claim on the fire, so that crowding doesn't starve it. One
+// with a gap of a single square still gets over half as much as an empty one.
+const base_openness = 4
+
 // A shelf's claim on the fire, which its narrowest gap decides. One that's walled off has none.
 fn openness(steps: Map<Square, Int>) -> Int {
   var narrowest = row_count
@@ -93,10 +101,15 @@ fn openness(steps: Map<Square, Int>) -> Int {
     narrowest = min(narrowest, steps.count((square, _) => square.column == column))
   }
 
-  if narrowest == 0 { 0 } else { narrowest + 4 }
+  if narrowest == 0 { 0 } else { base_openness + narrowest }
 }
 
-// Moves every stream on by one square. Each loses a little to the kiln as it goes, so they all end.
+// What a stream keeps from one square to the next. The rest is lost to the kiln, so every stream
+// ends. Ash settles sooner than flame cools, which keeps the back of the kiln cleaner.
+const flame_kept_percent = 97
+const ash_kept_percent = 92
+
+// Moves every stream on by one square.
 fn Flow.advance(
   edit self,
   streams: Map<Square, Stream>,
@@ -139,7 +152,7 @@ fn Flow.advance(
     total = ways.sum(way => way.1)
     for (way, weight) in ways {
       next = way else continue  // up the chimney
-      part = rest.percent(97, 92).share(weight, total)
+      part = rest.percent(flame_kept_percent, ash_kept_percent).share(weight, total)
       if part != Stream {} { moved.get_or_insert(next, Stream {}).add(part) }
     }
   }
@@ -162,8 +175,24 @@ table shelf_ash_percent(shelf: Shelf) -> Int {
   :bottom => 135
 }
 
+// Each stack warms a cold kiln less than the one before. The gain levels off toward
+// `max_soak_degrees`, and is half of that at `half_soak_stacks`.
+const cold_kiln_degrees = 20
+const max_soak_degrees = 1420
+const half_soak_stacks = 3
+
 // The heat that soaks in at the front of the middle shelf, with no flame on it.
-pub fn soak(wood: Wood) -> Int { 20 + 1420 * wood / (wood + 3) }
+fn soak(wood: Wood) -> Int {
+  cold_kiln_degrees + max_soak_degrees * wood / (wood + half_soak_stacks)
+}
+
+// Less heat soaks in with each column from the fire.
+const degrees_lost_per_column = 6
+
+// The flame that licks a pot adds heat that levels off too, so that a jet through a gap can't heat
+// it without limit. It nears `max_lick_degrees`, and is half of that at `half_lick_flame`.
+const max_lick_degrees = 270
+const half_lick_flame = full_stream / 3
 
 pub fn Flow.exposure(self, placed: Placed, wood: Wood) -> Exposure {
   spec is_untouched = every square, stream in @caught {
@@ -187,14 +216,27 @@ pub fn Flow.exposure(self, placed: Placed, wood: Wood) -> Exposure {
 
   shelf = placed.corner.shelf
   taken = total.share(2, placed.rows() + placed.columns())  // A big pot spreads it thinner.
-  licked = 270 * taken.flame / (taken.flame + full_stream / 3)
-  heat = soak(wood) + shelf_heat(shelf) - 6 * placed.corner.column + licked
+  soaked = soak(wood) + shelf_heat(shelf) - degrees_lost_per_column * placed.corner.column
+  licked = max_lick_degrees * taken.flame / (taken.flame + half_lick_flame)
+  Exposure {
+    heat: soaked + licked,
+    ash: pinches(taken.ash, shelf, wood),
+    has_shadow: @has_shadow(placed, wood),
+  }
+}
 
+// A shadow only shows if one row of the face took at least this many pinches, and at least
+// `min_shadow_contrast` times as much ash as another.
+const min_shadow_pinches = 12
+const min_shadow_contrast = 3
+
+// Uneven ash isn't enough, since a gap can aim it at one row with no pot in front to cast a shadow.
+fn Flow.has_shadow(self, placed: Placed, wood: Wood) -> Bool {
   face = @ash_on_face(placed)
   thickest = face.max() else panic("a pot has a face")
-  is_uneven = pinches(thickest, shelf, wood) >= 12 and face.any(ash => ash * 3 <= thickest)
-  has_shadow = is_uneven and not kiln.shields_by_row(placed, @pots).is_empty()
-  Exposure { heat, ash: pinches(taken.ash, shelf, wood), has_shadow }
+  is_uneven = pinches(thickest, placed.corner.shelf, wood) >= min_shadow_pinches
+    and face.any(ash => ash * min_shadow_contrast <= thickest)
+  is_uneven and not kiln.shields_by_row(placed, @pots).is_empty()
 }
 
 // The ash that struck the pot head on, in each of its rows. What landed on its sides isn't counted.
@@ -210,9 +252,14 @@ fn Flow.ash_on_face(self, placed: Placed) -> List<Int> {
   })
 }
 
+// The pinches in a full stream of ash on the middle shelf, for each stack of wood.
+const pinches_per_stack = 8
+
 fn pinches(ash: Int, shelf: Shelf, wood: Wood) -> Int {
-  8 * ash * wood * shelf_ash_percent(shelf) / (100 * full_stream)
+  pinches_per_stack * ash * wood * shelf_ash_percent(shelf) / (100 * full_stream)
 }
+
+// What the claims about shelter and shadows mean.
 
 // The pot's face and sides are all against other pots, or the side of the shelf.
 pub spec fn is_boxed_in(pots: [Placed], placed: Placed) -> Bool {
@@ -234,7 +281,8 @@ spec fn is_at_face(square: Square, placed: Placed) -> Bool {
     and placed.corner.row <= square.row < placed.corner.row + placed.rows()
 }
 
-// No flame or ash reached the pot, but only the heat that soaks in where it stands.
+// No flame or ash reached the pot, but only the heat that soaks in where it stands. The 6 repeats
+// `degrees_lost_per_column` on purpose, so that one slip can't change both.
 pub spec fn is_only_soaked(exposure: Exposure, placed: Placed, wood: Wood) -> Bool {
   exposure.ash == 0
     and exposure.heat == soak(wood) + shelf_heat(placed.corner.shelf) - 6 * placed.corner.column

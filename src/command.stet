@@ -7,14 +7,14 @@ import ./pots { Clay, Coating, Form, Number }
 pub type Count = Int where it >= 1
 
 pub data Batch { count: Count, form: Form, clay: Clay, coating: Coating }
-pub data Move { number: Number, corner: Square, is_turned: Bool }
+pub data Placing { number: Number, corner: Square, is_turned: Bool }
 
 // A command that changes the game.
 pub type Action =
   | make(Batch)
   | coat(List<Number>, Coating)
   | scrap(List<Number>)
-  | place(List<Move>)
+  | place(List<Placing>)
   | lift(List<Number>)
   | lift_all
   | stack
@@ -70,7 +70,7 @@ fn parse_rest(verb: Verb, words: [Str]) -> Command? {
       :act(:coat(try parse_numbers(words[..words.size - 1]), coating))
     }
     :scrap => :act(:scrap(try parse_numbers(words)))
-    :place => :act(:place(try parse_moves(words)))
+    :place => :act(:place(try parse_placings(words)))
     :lift if words is ["all"] => :act(:lift_all)
     :lift => :act(:lift(try parse_numbers(words)))
     :fire if words is [stacks] => :act(:fire(try parse_wood(stacks)))
@@ -133,17 +133,17 @@ fn parse_numbers(words: [Str]) -> List<Number>? {
   numbers
 }
 
-fn parse_moves(words: [Str]) -> List<Move>? {
+fn parse_placings(words: [Str]) -> List<Placing>? {
   if words.is_empty() { return none }
 
-  var moves = List<Move>(), at = 0
+  var placings = List<Placing>(), at = 0
   while at < words.size {
     number = try parse_number(words[at])
     corner = try Square.from_name(try words.get(at + 1))
     is_turned = words.get(at + 2) == "turned"
-    moves.push(Move { number, corner, is_turned })
+    placings.push(Placing { number, corner, is_turned })
     at += if is_turned { 3 } else { 2 }
   }
 
-  moves
+  placings
 }

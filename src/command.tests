@@ -14,8 +14,8 @@ expect parse("make vases")
 expect parse("coat 1 2 1 slip") == :act(:coat([1, 2], :slip))
 
 expect parse("place 1 a1 turned 2 O8") == :act(:place([
-  Move { number: 1, corner: square("A1"), is_turned: true },
-  Move { number: 2, corner: square("O8"), is_turned: false },
+  Placing { number: 1, corner: square("A1"), is_turned: true },
+  Placing { number: 2, corner: square("O8"), is_turned: false },
 ]))
 
 test "a line that's only partly understood is refused" {

@@ -32,7 +32,8 @@ pub table Finish | surface: Surface | value_percent: Int | look: Str {
   waterfall      | :glassy          | 185                | "Milky blue ash pours down through the green."
 }
 
-pub fn Finish.is_success(self) -> Bool { @surface != :ruined and self != :dry }
+// A piece with a fine finish is what SPEC.md and the help call a success.
+pub fn Finish.is_fine(self) -> Bool { @surface != :ruined and self != :dry }
 
 // Pinches of ash at which a pot counts as dusted, and as thick with it.
 pub const dusted_ash = 8
@@ -41,9 +42,9 @@ pub const thick_ash = 25
 // Thick ash is only a crust below this heat.
 pub const ash_melts = 1190
 
-type Ash = clean | dusted | thick
+type AshGrade = clean | dusted | thick
 
-fn ash_band(ash: Int) -> Ash {
+fn ash_grade(ash: Int) -> AshGrade {
   if ash >= thick_ash { :thick } else if ash >= dusted_ash { :dusted } else { :clean }
 }
 
@@ -73,7 +74,7 @@ pub fn finish_of(clay: Clay, coating: Coating, heat: Int, ash: Int) -> Finish {
       } else {
         true
       }) {
-    result.is_success()
+    result.is_fine()
   }
 
   if heat < clay.matures { return :underfired }
@@ -85,10 +86,10 @@ pub fn finish_of(clay: Clay, coating: Coating, heat: Int, ash: Int) -> Finish {
     if heat + ash > melt.runs { return :fused }
   }
 
-  sound_finish(clay, coating, heat, ash_band(ash))
+  sound_finish(clay, coating, heat, ash_grade(ash))
 }
 
-table sound_finish(clay: Clay, coating: Coating, heat: Int, ash: Ash) -> Finish {
+table sound_finish(clay: Clay, coating: Coating, heat: Int, ash: AshGrade) -> Finish {
   _          | :bare    | _           | :clean  => :plain
   _          | :bare    | _           | :dusted => :sesame
   _          | :bare    | 1290..=1340 | :thick  => :dragonfly

@@ -39,7 +39,7 @@ test "the hint for a finish names the coating that gives it" {
     for heat in 1000..=1340 by 10 {
       for ash in [0, 10, 30] {
         finish = finish_of(clay, coating, heat, ash)
-        expect not finish.is_success() or recipe(finish).starts_with(coating.name)
+        expect not finish.is_fine() or recipe(finish).starts_with(coating.name)
       }
     }
   }

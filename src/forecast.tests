@@ -612,7 +612,7 @@ test "in a game played for its orders, forecasts agree with the model and the pa
         + drawing.draft_warning(pottery.load.pots)
 
     seen = pottery.notebook.flat_map(fired => fired.sales.map(sale => sale.piece.finish))
-    for unseen in Finish.all.filter(finish => finish.is_success() and not seen.has(finish)) {
+    for unseen in Finish.all.filter(finish => finish.is_fine() and not seen.has(finish)) {
       expect not reply.replace(",", "").words().has(unseen.name)
     }
 

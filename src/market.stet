@@ -24,9 +24,9 @@ pub fn ring_of(clay: Clay, heat: Int) -> Ring {
 }
 
 // A shadow only shows on a surface that has come out well.
-pub fn Piece.shows_shadow(self) -> Bool { @exposure.has_shadow and @finish.is_success() }
+pub fn Piece.shows_shadow(self) -> Bool { @exposure.has_shadow and @finish.is_fine() }
 
-pub const shadow_percent = 130
+const shadow_percent = 130
 
 // Its price if it were the only one of its finish.
 pub fn Piece.worth(self) -> Int {
@@ -70,7 +70,7 @@ fn gets_order(piece: Piece, order: Order, pieces: [Piece]) -> Bool {
 }
 
 fn fits(piece: Piece, order: Order) -> Bool {
-  piece.finish.is_success() and piece.finish == order.finish and piece.placed.pot.form == order.form
+  piece.finish.is_fine() and piece.finish == order.finish and piece.placed.pot.form == order.form
 }
 
 // The best piece goes first, so that it gets the best of the demand.
@@ -127,7 +127,7 @@ spec fn is_better(a: Piece, b: Piece) -> Bool {
 }
 
 spec fn is_match(piece: Piece, order: Order) -> Bool {
-  piece.finish == order.finish and piece.placed.pot.form == order.form and order.finish.is_success()
+  piece.finish == order.finish and piece.placed.pot.form == order.form and order.finish.is_fine()
 }
 
 spec fn is_best_match(piece: Piece, order: Order, pieces: [Piece]) -> Bool {

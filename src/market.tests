@@ -17,7 +17,7 @@ test "the form, the finish and the ring set the worth" {
     == [54, 63, 63, 79]
 }
 
-test "a shadow adds to a good piece only" {
+test "a shadow adds to a fine piece only" {
   exposure = Exposure { heat: 1220, ash: 9, has_shadow: true }
   expect Piece { ..piece(1, :bowl, :ember), exposure }.worth() == 82
   expect Piece { ..piece(1, :bowl, :dry), exposure }.worth() == piece(1, :bowl, :dry).worth()

@@ -1,4 +1,4 @@
-// The notebook's pages, which show the conditions behind each success.
+// The notebook's pages, which show the conditions behind each fine finish.
 import unicode
 import ./drawing
 import ./finish { Finish }
@@ -27,9 +27,9 @@ fn notes_on(firings: [Firing], finish: Finish) -> List<Note> {
 pub fn overview(firings: [Firing]) -> Text {
   if firings.is_empty() { return "The notebook is blank until your first firing.\n" }
 
-  successes = Finish.all.filter(finish => finish.is_success())
-  best = successes.filter_map(finish => notes_on(firings, finish).first())
-  "You've found {best.size} of the {successes.size} fine finishes, in {firings.size.with_noun("firing", "firings")}.\n"
+  fine = Finish.all.filter(finish => finish.is_fine())
+  best = fine.filter_map(finish => notes_on(firings, finish).first())
+  "You've found {best.size} of the {fine.size} fine finishes, in {firings.size.with_noun("firing", "firings")}.\n"
     + (if best.is_empty() { "" } else { "\n{note_table(firings, best)}\n" })
     + "Name a finish or a firing's number for more, as in: notebook {firings.size}\n"
 }
@@ -80,8 +80,6 @@ pub fn firing_page(firing: Firing, index: Size) -> Text {
 pub fn discoveries(firings: [Firing]) -> List<Finish> {
   Finish.all.filter(finish => {
     notes = notes_on(firings, finish)
-    finish.is_success()
-      and not notes.is_empty()
-      and notes.all(note => note.index == firings.size - 1)
+    finish.is_fine() and not notes.is_empty() and notes.all(note => note.index == firings.size - 1)
   })
 }

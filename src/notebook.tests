@@ -1,4 +1,4 @@
-import ./command { Batch, Move }
+import ./command { Batch, Placing }
 import ./flame { Wood }
 import ./helpers { bare, load_of }
 import ./kiln { Placed }
@@ -16,7 +16,7 @@ fn two_firings() -> List<Firing> {
   ]
 }
 
-test "the overview has the best piece of each success" {
+test "the overview has the best piece of each fine finish" {
   expect overview(two_firings()) == """
     You've found 3 of the 21 fine finishes, in 2 firings.
 
@@ -61,9 +61,9 @@ test "a row of the table, typed as commands, makes, sets and fires its pot as be
   for i, placed in load.pots {
     cells = printed.lines()[i + 1].split_text("  ").filter(cell => not cell.is_blank())
     Pot { form, clay, coating, .. } = placed.pot
-    move = Move { number: 1, corner: placed.corner, is_turned: placed.is_turned }
+    placing = Placing { number: 1, corner: placed.corner, is_turned: placed.is_turned }
     expect command.parse("make {cells[1]}") == :act(:make(Batch { count: 1, form, clay, coating }))
-    expect command.parse("place 1 {cells[2]}") == :act(:place([move]))
+    expect command.parse("place 1 {cells[2]}") == :act(:place([placing]))
     expect command.parse("fire {cells[5]}") == :act(:fire(wood))
   }
 }

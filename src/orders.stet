@@ -25,10 +25,10 @@ const orders_a_season = 2
 // No two of a season's orders are for the same finish, so a piece can fill only one.
 pub fn for_season(seed: u32, season: Size) -> List<Order> {
   claim result.size == 2 and result[0].finish != result[1].finish
-  claim every order in result { order.finish.is_success() }
+  claim every order in result { order.finish.is_fine() }
 
   var rng = random.stream(seed, season)
-  finishes = rng.sample(Finish.all.filter(finish => finish.is_success()), orders_a_season)
+  finishes = rng.sample(Finish.all.filter(finish => finish.is_fine()), orders_a_season)
   prove finishes.size == 2 and finishes[0] != finishes[1]
   customers = rng.sample(Customer.all, orders_a_season)
 

@@ -6,9 +6,9 @@ import ./play { status }
 import ./pots { Clay, Coating }
 import ./pottery { Pottery }
 
-test "a season's orders are for different, sound finishes" (seed: u32, season: u16) {
+test "a season's orders are for different, fine finishes" (seed: u32, season: u16) {
   [first, second] = for_season(seed, season) else panic("there should be two")
-  expect first.finish != second.finish and first.finish.is_success() and second.finish.is_success()
+  expect first.finish != second.finish and first.finish.is_fine() and second.finish.is_fine()
 }
 
 expect for_season(1, 0) != for_season(1, 1) and for_season(1, 0) != for_season(2, 0)

@@ -40,7 +40,7 @@ pub fn foresee(load: Load, wood: Wood, notebook: [Firing]) -> List<Outlook> {
 
   // The unloading isn't spoiled.
   claim every ahead in result {
-    every finish in ahead.named { not finish.is_success() or has_had(notebook, finish) }
+    every finish in ahead.named { not finish.is_fine() or has_had(notebook, finish) }
   }
 
   flow = Flow(load.pots)
@@ -111,11 +111,11 @@ fn judge(placed: Placed, heat: Band, ash: Band, seen: Set<Finish>) -> Outlook {
   claim result.placed == placed and result.heat == heat and result.ash == ash
   claim every finish: Finish {
     result.named.has(finish)
-      == (result.allows(finish) and (not finish.is_success() or seen.has(finish)))
+      == (result.allows(finish) and (not finish.is_fine() or seen.has(finish)))
   }
 
   claim result.may_be_new == any finish: Finish {
-    result.allows(finish) and finish.is_success() and not seen.has(finish)
+    result.allows(finish) and finish.is_fine() and not seen.has(finish)
   }
 
   claim is_verdict_right(result)
@@ -125,8 +125,8 @@ fn judge(placed: Placed, heat: Band, ash: Band, seen: Set<Finish>) -> Outlook {
     placed,
     heat,
     ash,
-    named: possible.filter(finish => not finish.is_success() or seen.has(finish)),
-    may_be_new: possible.any(finish => finish.is_success() and not seen.has(finish)),
+    named: possible.filter(finish => not finish.is_fine() or seen.has(finish)),
+    may_be_new: possible.any(finish => finish.is_fine() and not seen.has(finish)),
     verdict: verdict_on(possible),
   }
 }
@@ -146,8 +146,8 @@ fn finishes_within(pot: Pot, heat: Band, ash: Band) -> List<Finish> {
 }
 
 fn verdict_on(possible: [Finish]) -> Verdict {
-  if possible.all(finish => finish.is_success()) { return :safe }
-  if possible.any(finish => finish.is_success()) { :risky } else { :doomed }
+  if possible.all(finish => finish.is_fine()) { return :safe }
+  if possible.any(finish => finish.is_fine()) { :risky } else { :doomed }
 }
 
 // What a forecast promises.
@@ -173,7 +173,7 @@ spec fn can_get(pot: Pot, heat: Band, ash: Band, finish: Finish) -> Bool {
 spec fn Outlook.allows(self, finish: Finish) -> Bool { can_get(@placed.pot, @heat, @ash, finish) }
 
 spec fn is_new(notebook: [Firing], finish: Finish) -> Bool {
-  finish.is_success() and not has_had(notebook, finish)
+  finish.is_fine() and not has_had(notebook, finish)
 }
 
 // The outcomes and the verdict are just those of the finishes within the ranges.
@@ -187,8 +187,8 @@ spec fn is_judged(ahead: Outlook, notebook: [Firing]) -> Bool {
 }
 
 spec fn is_verdict_right(ahead: Outlook) -> Bool {
-  may_be_fine = any finish: Finish { ahead.allows(finish) and finish.is_success() }
-  may_be_spoiled = any finish: Finish { ahead.allows(finish) and not finish.is_success() }
+  may_be_fine = any finish: Finish { ahead.allows(finish) and finish.is_fine() }
+  may_be_spoiled = any finish: Finish { ahead.allows(finish) and not finish.is_fine() }
   ahead.verdict == if not may_be_spoiled { :safe } else if may_be_fine { :risky } else { :doomed }
 }
 
@@ -196,7 +196,7 @@ spec fn came_true(ahead: Outlook, piece: Piece, notebook: [Firing]) -> Bool {
   piece.placed == ahead.placed
     and ahead.holds(piece.exposure)
     and (ahead.named.has(piece.finish) or (ahead.may_be_new and is_new(notebook, piece.finish)))
-    and ahead.verdict != if piece.finish.is_success() { :doomed } else { :safe }
+    and ahead.verdict != if piece.finish.is_fine() { :doomed } else { :safe }
 }
 
 // If the load is then fired with that wood, each piece comes out as it was forecast.

@@ -1,7 +1,7 @@
 // Carries out a command, and words the reply.
 import ./apprentice
 import ./books { is_fired, keeps_books }
-import ./command { Action, Batch, Mistake, Move, Query, Verb }
+import ./command { Action, Batch, Mistake, Placing, Query, Verb }
 import ./draft
 import ./drawing
 import ./finish { Finish }
@@ -56,7 +56,7 @@ fn attempt(edit pottery: Pottery, action: Action) -> Text {
     :make(batch) => make(edit pottery, batch)
     :coat(numbers, coating) => list("Coated", numbers.map(number => pottery.coat(number, coating)))
     :scrap(numbers) => scrap(edit pottery, numbers)
-    :place(moves) => place(edit pottery, moves)
+    :place(placings) => place(edit pottery, placings)
     :lift(numbers) => {
       list("On the rack", numbers.map(number => pottery.lift(number)))
         + drawing.draft_warning(pottery.load.pots)
@@ -98,12 +98,14 @@ fn scrap(edit pottery: Pottery, numbers: [Number]) -> Text {
   text + days_left(pottery)
 }
 
-fn place(edit pottery: Pottery, moves: [Move]) -> Text {
+fn place(edit pottery: Pottery, placings: [Placing]) -> Text {
   // Lifting them all first lets pots trade places.
-  for move in moves { _ = pottery.lift(move.number) }
-  for move in moves { pottery.place(move.number, move.corner, move.is_turned) }
+  for placing in placings { _ = pottery.lift(placing.number) }
+  for placing in placings {
+    pottery.place(placing.number, placing.corner, placing.is_turned)
+  }
 
-  touched = Shelf.all.filter(shelf => moves.any(move => move.corner.shelf == shelf))
+  touched = Shelf.all.filter(shelf => placings.any(placing => placing.corner.shelf == shelf))
   drawing.shelves(pottery.load.pots, touched)
 }
 

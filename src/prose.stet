@@ -28,7 +28,7 @@ pub fn series(items: [Text]) -> Text {
   "{items[..items.size - 1].join(", ")} and {items[items.size - 1]}"
 }
 
-// Lists pots with those of a kind together, as in "1 2: bare stoneware cup".
+// Lists pots with those of a kind together, as in "bare stoneware cup: 1 2".
 pub fn pot_lines(pots: [Pot]) -> List<Text> {
   var numbers = Map<Text, List<Text>>()
   for pot in pots.sorted_by(pot => pot.number) {

@@ -68,7 +68,7 @@ test "firings that an older version saved still count in a forecast" {
   reply = say(edit pottery, "lift all; repeat 1; forecast {fired.wood}")
   for sale in fired.sales {
     Piece { exposure, finish, .. } = sale.piece
-    verdict = if finish.is_success() { "SAFE" } else { "DOOMED" }
+    verdict = if finish.is_fine() { "SAFE" } else { "DOOMED" }
     expect reply.contains(": {exposure.heat}°C, ash {exposure.ash}\n    {verdict}: {finish.name}\n")
   }
 }

@@ -14,8 +14,8 @@ pub fn report(firing: Firing) -> Text {
 fn entry(sale: Sale, pots: [Placed]) -> Text {
   piece = sale.piece
   pot = piece.placed.pot
-  verdict = "{piece.finish.name.upper_ascii()} ({piece.finish.surface.name})"
-  heading = "{"{pot.number}".pad_start(2)}  {prose.kind(pot).pad_end(31)}{verdict.pad_end(24)}"
+  finish_label = "{piece.finish.name.upper_ascii()} ({piece.finish.surface.name})"
+  heading = "{"{pot.number}".pad_start(2)}  {prose.kind(pot).pad_end(31)}{finish_label.pad_end(24)}"
   "{heading}{sale.price.with_noun("coin", "coins").pad_start(10)}\n"
     + prose.paragraph(description(sale), 4)
     + prose.paragraph(conditions(piece, pots), 4)

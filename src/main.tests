@@ -1,5 +1,6 @@
 // These tests run the real main on a simulated machine.
 import server/scenarios { check_all_or_nothing, read_file, run_command, start_command, write_file }
+import ./command { Verb }
 import ./helpers { older_game }
 import ./pots { Pot }
 
@@ -50,6 +51,21 @@ test "each way that a year ends is told as in its transcript" with scenarios {
   with_game(() => {
     write_file("pottery.json", `{"seed":1,"finances":` + finances + rest)
     replay(name)
+  })
+}
+
+const readme: [u8] = embed "../README.md"
+
+test "the README's first firing runs as shown" with scenarios {
+  page = readme.utf8() else panic("it isn't text")
+  (_, some(rest)) = page.cut_text("## A first firing") else panic("no such section")
+  shown = rest.cut_text("\n## ").0.lines().filter_map(line => line.strip_prefix("    "))
+  arguments = shown[1].strip_prefix("tmp/main ") else panic("the game isn't started")
+  typed = shown[2..].filter(line => Verb.from_name(line.cut(' ').0) is not none)
+  replies = shown[2 + typed.size..]
+  with_game(() => {
+    printed = run_command(arguments, input: typed.join("\n")).stdout
+    expect not replies.is_empty() and printed.lines().filter(line => replies.has(line)) == replies
   })
 }
 
